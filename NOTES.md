@@ -1,0 +1,19 @@
+# Notes
+
+## Open questions about the spec
+- How many pupils are "the pupils who gained least"? The score adds up the lowest three gains.
+- Can a child explain and learn on the same day? Here they can't: a child sits in one circle a day,
+  since the spec says that a lesson is passed along "tomorrow".
+- Can a prerequisite fade from under a skill that needs it? Here it can't: using a skill uses all
+  that it builds on, so explaining one makes its prerequisites permanent too.
+- Does the language rule hold for the teacher? Here it does. The teacher has no Aymara, so some
+  children can be reached only through their classmates.
+
+## Rules that must always hold
+1. A child learns a skill only from someone who knew it that morning and shares a language with
+   them, and only after its prerequisites.
+2. The teacher sits with one group a day, and nobody is in two circles at once.
+3. A skill that a child has explained is theirs for good.
+4. A skill that goes unused fades, and one that's used today isn't lost tonight.
+5. An absence is never a surprise, and a child who's at the market neither learns nor explains.
+6. The score follows the pupils who gained least, and nobody else's progress makes up for them.
