@@ -1,0 +1,89 @@
+// The twelve pupils, and how a class is dealt from its number.
+import arrays
+import random
+import ./knowledge { Knowledge }
+import ./skills { Skill }
+
+pub const class_size = 12
+pub const market_days = [3, 7, 11]
+
+// A pupil's place in the register, which runs from the eldest to the youngest.
+pub type PupilId = Int where 0 <= it < class_size
+
+pub table Language | title: Str | initial: Str {
+  quechua          | "Quechua"  | "Q"
+  aymara           | "Aymara"   | "A"
+  spanish          | "Spanish"  | "S"
+}
+
+pub data Pupil {
+  name: Text,
+  age: Int,
+  languages: List<Language>,
+  knowledge: Knowledge,
+  // The day of the term that this child misses.
+  market_day: Int,
+}
+
+pub type Class = [Pupil; class_size]
+
+pub const register: [PupilId; class_size] = arrays.filled_by(id => id)
+
+const ages: [Int; class_size] = [12, 12, 11, 10, 10, 9, 9, 8, 7, 7, 6, 6]
+
+const names: List<Text> = [
+  "Amaru", "Asiri", "Chaska", "Elena", "Félix", "Illari", "Inti", "Julia", "Killa", "Kusi", "Lucho",
+  "Mayta", "Nayra", "Nina", "Pablo", "Rosa", "Rumi", "Sami", "Sisa", "Tupaq", "Urpi", "Wara",
+  "Wayra", "Yaku",
+]
+
+// Every class has this mix, so two children can always carry a lesson into Aymara.
+const home_languages: [List<Language>; class_size] = [
+  [:quechua],
+  [:quechua],
+  [:quechua],
+  [:aymara],
+  [:aymara],
+  [:aymara],
+  [:spanish],
+  [:spanish],
+  [:quechua, :spanish],
+  [:quechua, :spanish],
+  [:quechua, :aymara],
+  [:aymara, :spanish],
+]
+
+// The same number always gives the same class.
+pub fn deal(number: Int) -> Class {
+  var rng = random.new(number)
+  chosen_names = rng.sample(names, class_size)
+  languages = rng.sample(home_languages, class_size)
+  market_turns = rng.sample(register, class_size)
+  arrays.filled_by(id => Pupil {
+    name: chosen_names[id],
+    age: ages[id],
+    languages: languages[id],
+    knowledge: earlier_schooling(ages[id], edit rng),
+    market_day: market_days[market_turns[id] % market_days.size],
+  })
+}
+
+table skills_at_age(age: Int) -> Int {
+  7..=8   => 1
+  9..=10  => 2
+  11..=12 => 3
+  else    => 0
+}
+
+// A child's newest skill is still fading when the term begins, and the others are permanent.
+fn earlier_schooling(age: Int, edit rng: random.Rng) -> Knowledge {
+  var known = Knowledge.new()
+  for still_to_learn in reverse 0..skills_at_age(age) {
+    within_reach = Skill.all.filter(skill => known.is_ready_for(skill) and not known.has(skill))
+    next = rng.choice(within_reach) else panic("nobody begins with every skill")
+    known = known.after(:learning(next))
+    if still_to_learn > 0 { known = known.after(:explaining(next)) }
+  }
+
+  known
+}
