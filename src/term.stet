@@ -1,0 +1,167 @@
+// A term in progress: the class, the day and this morning's circles. Every rule about who may learn
+// from whom is here, and the other modules can change a term only through these methods.
+import ./class { Class, PupilId, Language, class_size, register }
+import ./skills { Skill, builds_on }
+
+pub const term_days = 12
+pub const teacher_languages: List<Language> = [:quechua, :spanish]
+pub const teacher_room = 4
+
+// From this age a helper can take two learners. A younger one takes one.
+pub const older_helper_age = 9
+
+// The day after the last is the day of the report.
+pub type Day = Int where 1 <= it <= term_days + 1
+
+pub type Leader = teacher | helper(PupilId)
+
+// The children who have the same lesson make up a circle.
+pub data Lesson { leader: Leader, skill: Skill }
+
+pub type Refusal =
+  | learner_away
+  | not_ready
+  | already_permanent
+  | learner_is_helping
+  | own_helper
+  | helper_lacks_skill
+  | no_shared_language
+  | helper_away
+  | helper_is_learning
+  | other_topic
+  | circle_full
+
+pub type Term {
+  pub readonly pupils: Class,
+  pub readonly day: Day = 1,
+  // Each child's lesson for today. A helper has none, and nor has a child who's left alone.
+  pub readonly seats: [Lesson?; class_size] = [none; class_size],
+}
+  claim every learner in 0..class_size {
+    if @seats[learner] is some(lesson) { is_teachable(@pupils, @day, learner, lesson) }
+  }
+
+  // Nobody leads two circles, not even the teacher.
+  claim every first in 0..class_size {
+    every second in 0..class_size {
+      if @seats[first] is some(one) and @seats[second] is some(other) {
+        one.leader != other.leader or one.skill == other.skill
+      }
+    }
+  }
+
+  // A helper isn't also a learner.
+  claim every learner in 0..class_size {
+    if @seats[learner] is some(lesson) and lesson.leader is :helper(helper) {
+      @seats[helper] is none
+    }
+  }
+
+  // No circle is over its size.
+  claim every lesson: Lesson {
+    @seats.count(seat => seat == lesson) <= lesson.leader.room(@pupils)
+  }
+
+// This is the spec's rule in its own words. Keep it apart from `refusal`, which it checks.
+spec fn is_teachable(pupils: Class, day: Day, learner: PupilId, lesson: Lesson) -> Bool {
+  child = pupils[learner]
+  is_ready = every base: Skill {
+    if builds_on(lesson.skill, base) { child.knowledge.has(base) }
+  }
+
+  is_understood = match lesson.leader {
+    :teacher => any language in child.languages { teacher_languages.has(language) }
+    :helper(helper) => helper != learner
+      and pupils[helper].market_day != day
+      and pupils[helper].knowledge.has(lesson.skill)
+      and any language in child.languages { pupils[helper].languages.has(language) }
+  }
+
+  child.market_day != day and is_ready and is_understood
+}
+
+spec fn is_free(term: Term, person: Leader) -> Bool {
+  is_learning = person is :helper(pupil) and term.seats[pupil] is not none
+  not is_learning and every seat in term.seats { seat?.leader != person }
+}
+
+// Returns how many learners this leader's circle holds.
+pub fn Leader.room(self, pupils: Class) -> Int {
+  match self {
+    :teacher => teacher_room
+    :helper(helper) => if pupils[helper].age >= older_helper_age { 2 } else { 1 }
+  }
+}
+
+pub fn Term.new(take pupils: Class) -> Term { Term { pupils } }
+
+pub fn Term.is_away(self, pupil: PupilId) -> Bool { @pupils[pupil].market_day == @day }
+
+// Returns what this leader's circle is about, or none if they have no learners.
+pub fn Term.topic(self, leader: Leader) -> Skill? {
+  seat = try @seats.first_where(seat => seat?.leader == leader)
+  seat?.skill
+}
+
+pub fn Term.learners(self, leader: Leader) -> List<PupilId> {
+  register.filter(pupil => @seats[pupil]?.leader == leader)
+}
+
+pub fn Term.shared_language(self, learner: PupilId, leader: Leader) -> Language? {
+  @pupils[learner].languages.first_where(language => match leader {
+    :teacher => teacher_languages.has(language)
+    :helper(helper) => @pupils[helper].languages.has(language)
+  })
+}
+
+// Returns why this child can't study the skill today, whoever would teach it.
+pub fn Term.learner_refusal(self, learner: PupilId, skill: Skill) -> Refusal? {
+  known = @pupils[learner].knowledge
+  if @is_away(learner) { return :learner_away }
+  if not known.is_ready_for(skill) { return :not_ready }
+  if known.mastery(skill) is :permanent { return :already_permanent }
+  if @topic(:helper(learner)) is not none { return :learner_is_helping }
+  none
+}
+
+// Returns why this child can't have this lesson. They'd leave their present seat for it, so that
+// seat is never in the way.
+pub fn Term.refusal(self, learner: PupilId, lesson: Lesson) -> Refusal? {
+  if @learner_refusal(learner, lesson.skill) is some(reason) { return reason }
+  if @shared_language(learner, lesson.leader) is none { return :no_shared_language }
+  if lesson.leader is :helper(helper) {
+    if helper == learner { return :own_helper }
+    if not @pupils[helper].knowledge.has(lesson.skill) { return :helper_lacks_skill }
+    if @is_away(helper) { return :helper_away }
+    if @seats[helper] is not none { return :helper_is_learning }
+  }
+
+  var others = copy @seats
+  others[learner] = none
+  if others.any(seat => seat?.leader == lesson.leader and seat != lesson) { return :other_topic }
+  if others.count(seat => seat == lesson) >= lesson.leader.room(@pupils) { return :circle_full }
+  none
+}
+
+pub fn Term.seat(edit self, learner: PupilId, lesson: Lesson) {
+  claim if succeeds { @seats[learner] == lesson } else { self == old self }
+  claim every other in 0..class_size { other == learner or @seats[other] == (old @seats)[other] }
+
+  // A free child and a free leader are never refused a lesson that the spec allows, unless the
+  // child has nothing left to gain from it.
+  claim if is_teachable(@pupils, @day, learner, lesson)
+      and @pupils[learner].knowledge.mastery(lesson.skill) is not :permanent
+      and is_free(old self, :helper(learner))
+      and is_free(old self, lesson.leader) {
+    succeeds
+  }
+
+  if @refusal(learner, lesson) is some(reason) { fail reason }
+  @seats[learner] = lesson
+}
+
+// Takes a child out of their circle. If they lead it, it breaks up.
+pub fn Term.unseat(edit self, pupil: PupilId) {
+  @seats[pupil] = none
+  for learner in @learners(:helper(pupil)) { @seats[learner] = none }
+}

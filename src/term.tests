@@ -1,0 +1,59 @@
+import ./classroom {
+  beginners, from_helper, from_teacher, inti, nina, rosa, sample_class, tupaq, wara,
+}
+
+test "a lesson needs a shared language, a leader who knows it, and its prerequisites" {
+  var term = Term.new(sample_class())
+  expect term.seat(wara, from_teacher(:letters)) fails :no_shared_language
+  expect term.seat(nina, from_helper(rosa, :letters)) fails :no_shared_language
+  expect term.seat(wara, from_helper(nina, :letters)) fails :helper_lacks_skill
+  expect term.seat(nina, from_teacher(:reading)) fails :not_ready
+  expect term.seat(rosa, from_helper(rosa, :letters)) fails :own_helper
+  expect term.seat(tupaq, from_teacher(:letters)) fails :already_permanent
+  expect term == Term.new(sample_class())
+}
+
+test "a child at the market neither learns nor explains" {
+  var term = Term.new(sample_class())
+  expect term.seat(inti, from_teacher(:reading)) fails :learner_away
+  expect term.seat(beginners[0], from_helper(inti, :letters)) fails :helper_away
+}
+
+test "a circle has one topic, which its only learner can change" {
+  var term = Term.new(sample_class())
+  term.seat(nina, from_teacher(:letters))
+  expect term.seat(rosa, from_teacher(:counting)) fails :other_topic
+  term.seat(nina, from_teacher(:counting))
+  term.seat(rosa, from_teacher(:counting))
+  expect term.topic(:teacher) == :counting and term.learners(:teacher) == [rosa, nina]
+}
+
+test "the teacher takes four, a helper of nine takes two, and one of eight takes one" {
+  (lesson, room) = each(
+    (from_teacher(:letters), 4),
+    (from_helper(rosa, :letters), 2),
+    (from_helper(tupaq, :letters), 1),
+  )
+  var term = Term.new(sample_class())
+  for learner in beginners[..room] { term.seat(learner, lesson) }
+  expect term.seat(beginners[room], lesson) fails :circle_full
+  expect term.refusal(beginners[0], lesson) is none
+}
+
+test "nobody helps and learns on the same day" {
+  var term = Term.new(sample_class())
+  term.seat(beginners[0], from_helper(rosa, :letters))
+  term.seat(tupaq, from_teacher(:reading))
+  expect term.seat(rosa, from_teacher(:reading)) fails :learner_is_helping
+  expect term.seat(beginners[1], from_helper(tupaq, :letters)) fails :helper_is_learning
+}
+
+test "a circle goes on without a learner, and breaks up without its helper" {
+  var term = Term.new(sample_class())
+  term.seat(nina, from_teacher(:letters))
+  for learner in beginners[..2] { term.seat(learner, from_helper(rosa, :letters)) }
+  term.unseat(beginners[0])
+  expect term.learners(:helper(rosa)) == [beginners[1]]
+  term.unseat(rosa)
+  expect term.topic(:helper(rosa)) is none and term.learners(:teacher) == [nina]
+}
