@@ -21,7 +21,8 @@ pub type Knowledge { masteries: [Mastery; skill_count] }
     }
   }
 
-spec fn strength(mastery: Mastery) -> Int {
+// Orders masteries by how long they last.
+pub spec fn strength(mastery: Mastery) -> Int {
   match mastery {
     :unknown => 0
     :fading(days_left) => days_left

@@ -1,6 +1,8 @@
 // A term in progress: the class, the day and this morning's circles. Every rule about who may learn
 // from whom is here, and the other modules can change a term only through these methods.
-import ./class { Class, PupilId, Language, class_size, register }
+import arrays
+import ./class { Class, Language, Pupil, PupilId, class_size, register }
+import ./knowledge { Activity, Knowledge, days_to_forget, strength }
 import ./skills { Skill, builds_on }
 
 pub const term_days = 12
@@ -95,6 +97,8 @@ pub fn Leader.room(self, pupils: Class) -> Int {
 
 pub fn Term.new(take pupils: Class) -> Term { Term { pupils } }
 
+pub fn Term.is_over(self) -> Bool { @day > term_days }
+
 pub fn Term.is_away(self, pupil: PupilId) -> Bool { @pupils[pupil].market_day == @day }
 
 // Returns what this leader's circle is about, or none if they have no learners.
@@ -164,4 +168,78 @@ pub fn Term.seat(edit self, learner: PupilId, lesson: Lesson) {
 pub fn Term.unseat(edit self, pupil: PupilId) {
   @seats[pupil] = none
   for learner in @learners(:helper(pupil)) { @seats[learner] = none }
+}
+
+pub fn Term.activity(self, pupil: PupilId) -> Activity {
+  if @seats[pupil] is some(lesson) { return :learning(lesson.skill) }
+  if @topic(:helper(pupil)) is some(skill) { :explaining(skill) } else { :idle }
+}
+
+// Returns what this child will know tomorrow, if the circles stay as they are.
+pub fn Term.knowledge_tomorrow(self, pupil: PupilId) -> Knowledge {
+  @pupils[pupil].knowledge.after(@activity(pupil))
+}
+
+// Holds all of the day's lessons at once, and moves on to the next morning.
+pub fn Term.teach(edit self) {
+  require not @is_over()
+
+  claim never panics
+  claim @day == old @day + 1 and every seat in @seats { seat is none }
+
+  // Only knowledge changes, so the absences stay as they were announced.
+  claim every pupil in 0..class_size {
+    @pupils[pupil] == Pupil { ..(old @pupils)[pupil], knowledge: @pupils[pupil].knowledge }
+  }
+
+  claim every pupil in 0..class_size {
+    every skill: Skill {
+      before = (old @pupils)[pupil].knowledge.mastery(skill)
+      after = @pupils[pupil].knowledge.mastery(skill)
+      seat = (old @seats)[pupil]
+
+      // A new skill comes only from a lesson on it that the spec allows.
+      is_earned = before is not :unknown
+        or after is :unknown
+        or (seat is some(lesson)
+          and lesson.skill == skill
+          and is_teachable(old @pupils, old @day, pupil, lesson))
+
+      // Only explaining makes a skill permanent, and then it stays so.
+      is_kept = (after is :permanent) == (before is :permanent or explains(old self, pupil, skill))
+
+      // Any other skill is fresh again if a lesson used it, and a day nearer to being lost if not.
+      is_used = seat is some(lesson) and (lesson.skill == skill or builds_on(lesson.skill, skill))
+      is_aged = after is :permanent
+        or strength(after) == if is_used { days_to_forget } else { max(strength(before) - 1, 0) }
+
+      is_earned and is_kept and is_aged
+    }
+  }
+
+  // A child who sat through a lesson knows it tomorrow, and one who was away is no further on.
+  claim every pupil in 0..class_size {
+    if (old @seats)[pupil] is some(lesson) { @pupils[pupil].knowledge.has(lesson.skill) }
+  }
+
+  claim every pupil, child in old @pupils {
+    if child.market_day == old @day {
+      every skill: Skill {
+        strength(@pupils[pupil].knowledge.mastery(skill))
+          <= strength(child.knowledge.mastery(skill))
+      }
+    }
+  }
+
+  pupils: Class =
+    arrays.filled_by(pupil => Pupil { ..@pupils[pupil], knowledge: @knowledge_tomorrow(pupil) })
+  self = Term { pupils, day: @day + 1 }
+}
+
+spec fn explains(term: Term, helper: PupilId, skill: Skill) -> Bool {
+  any seat in term.seats {
+    seat is some(lesson)
+      and lesson.leader == :helper(helper)
+      and (lesson.skill == skill or builds_on(lesson.skill, skill))
+  }
 }

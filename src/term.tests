@@ -57,3 +57,34 @@ test "a circle goes on without a learner, and breaks up without its helper" {
   term.unseat(rosa)
   expect term.topic(:helper(rosa)) is none and term.learners(:teacher) == [nina]
 }
+
+test "what one child is taught today reaches another language tomorrow" {
+  var term = Term.new(sample_class())
+  term.seat(nina, from_teacher(:counting))
+  expect term.seat(wara, from_helper(nina, :counting)) fails :helper_lacks_skill
+  term.teach()
+  term.seat(wara, from_helper(nina, :counting))
+  term.teach()
+  expect term.pupils[wara].knowledge.mastery(:counting) == :fading(3)
+
+  while not term.is_over() { term.teach() }
+  expect term.day == 13
+  expect term.pupils[nina].knowledge.mastery(:counting) == :permanent
+  expect term.pupils[wara].knowledge.mastery(:counting) == :unknown
+}
+
+test "skills fade at the market, and the child is back the next day" {
+  var term = Term.new(sample_class())
+  term.teach()
+  expect term.pupils[inti].knowledge.mastery(:letters) == :fading(2)
+  expect term.refusal(inti, from_teacher(:reading)) is none
+}
+
+test "in any class, the teacher can reach every child through at most one classmate" (number: Int) {
+  term = Term.new(class.deal(number))
+  direct = register.filter(pupil => term.shared_language(pupil, :teacher) is not none)
+  expect direct.size == 9
+  for pupil in register {
+    expect direct.count(helper => term.shared_language(pupil, :helper(helper)) is not none) >= 2
+  }
+}
