@@ -35,6 +35,7 @@ pub type Refusal =
 
 pub type Term {
   pub readonly pupils: Class,
+  pub readonly known_at_start: [Knowledge; class_size],
   pub readonly day: Day = 1,
   // Each child's lesson for today. A helper has none, and nor has a child who's left alone.
   pub readonly seats: [Lesson?; class_size] = [none; class_size],
@@ -95,7 +96,9 @@ pub fn Leader.room(self, pupils: Class) -> Int {
   }
 }
 
-pub fn Term.new(take pupils: Class) -> Term { Term { pupils } }
+pub fn Term.new(take pupils: Class) -> Term {
+  Term { known_at_start: arrays.map(pupils, pupil => pupil.knowledge), pupils }
+}
 
 pub fn Term.is_over(self) -> Bool { @day > term_days }
 
@@ -185,6 +188,7 @@ pub fn Term.teach(edit self) {
   require not @is_over()
 
   claim never panics
+  claim @known_at_start == old @known_at_start
   claim @day == old @day + 1 and every seat in @seats { seat is none }
 
   // Only knowledge changes, so the absences stay as they were announced.
@@ -233,7 +237,7 @@ pub fn Term.teach(edit self) {
 
   pupils: Class =
     arrays.filled_by(pupil => Pupil { ..@pupils[pupil], knowledge: @knowledge_tomorrow(pupil) })
-  self = Term { pupils, day: @day + 1 }
+  self = Term { pupils, known_at_start: @known_at_start, day: @day + 1 }
 }
 
 spec fn explains(term: Term, helper: PupilId, skill: Skill) -> Bool {
