@@ -53,6 +53,9 @@ const home_languages: [List<Language>; class_size] = [
   [:aymara, :spanish],
 ]
 
+// Any number deals a class. This one is short, so that it's easy to pass on to a friend.
+pub fn random_number() -> Int { 1 + Random.below(9999) }
+
 // The same number always gives the same class.
 pub fn deal(number: Int) -> Class {
   var rng = random.new(number)

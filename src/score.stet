@@ -30,6 +30,11 @@ pub fn furthest_behind(gained: Gains) -> [PupilId; 3] {
   [first, second, lowest_except(gained, [first, second])]
 }
 
+// Whether this pupil is one of those three, or ties with one.
+pub fn is_behind(gained: Gains, pupil: PupilId) -> Bool {
+  gained[pupil] <= gained[furthest_behind(gained)[2]]
+}
+
 fn lowest_except(gained: Gains, taken: [PupilId]) -> PupilId {
   claim not taken.has(result)
   claim every pupil in 0..class_size { taken.has(pupil) or gained[result] <= gained[pupil] }

@@ -1,0 +1,120 @@
+// The screen on which the player plans a day.
+import extra/tui { Frame, Style }
+import ./app { App }
+import ./class { Language, PupilId, market_days, register }
+import ./ink
+import ./score
+import ./skills { Skill }
+import ./term { Term, term_days }
+
+const heading_row = 2
+const first_pupil_row = 3
+const first_skill_column = 20
+const skill_width = 4
+const gain_column = 56
+const legend_row = 15
+
+table language_color(language: Language) -> tui.Color {
+  :quechua => :green
+  :aymara  => :magenta
+  :spanish => :cyan
+}
+
+pub fn draw(edit frame: Frame, app: App) {
+  draw_header(edit frame, app.term)
+  draw_register(edit frame, app)
+  draw_gains(edit frame, app.term)
+}
+
+fn draw_header(edit frame: Frame, term: Term) {
+  frame.put(1, 0, "One Teacher, Twelve Pupils", ink.gold)
+  frame.put(31, 0, "Day {term.day} of {term_days}".pad_end(14), ink.strong)
+  for day in 1..=term_days {
+    has_begun = day <= term.day
+    if market_days.has(day) {
+      frame.append(if has_begun { "▲" } else { "△" }, ink.market)
+    } else {
+      frame.append(if has_begun { "●" } else { "·" }, ink.plain)
+    }
+  }
+
+  frame.put(62, 0, "Score {score.total(score.gains(term))}", ink.strong)
+}
+
+fn skill_column(skill: Skill) -> Int { first_skill_column + Int(skill) * skill_width }
+
+fn draw_register(edit frame: Frame, app: App) {
+  frame.put(1, heading_row, "Pupil Age Lang Mkt", ink.faint)
+  for skill in Skill.all {
+    frame.put(
+      skill_column(skill),
+      heading_row,
+      skill.heading,
+      if skill == app.skill { ink.strong } else { ink.faint },
+    )
+  }
+
+  for pupil in register {
+    draw_pupil(edit frame, app.term, pupil, pupil == app.pupil)
+    for skill in Skill.all {
+      (text, style) = cell(app.term, pupil, skill)
+      has_cursor = pupil == app.pupil and skill == app.skill
+      frame.put(skill_column(skill), first_pupil_row + pupil, text, Style {
+        ..style,
+        reverse: has_cursor,
+      })
+    }
+  }
+
+  frame.put(1, legend_row, "○ ready  3 2 1 days left  ★ permanent  ◂ gained least", ink.faint)
+}
+
+fn draw_pupil(edit frame: Frame, term: Term, pupil: PupilId, has_cursor: Bool) {
+  child = term.pupils[pupil]
+  row = first_pupil_row + pupil
+  if has_cursor { frame.put(0, row, "▸", ink.strong) }
+  frame.put(1, row, child.name, Style { bold: has_cursor, dim: term.is_away(pupil) })
+  frame.put(8, row, "{child.age} ".pad_start(3), ink.faint)
+  for language in Language.all {
+    initial = if child.languages.has(language) { language.initial } else { " " }
+    frame.append(initial, Style { color: language_color(language) })
+  }
+
+  absence = if term.is_away(pupil) {
+    "away"
+  } else if child.market_day > term.day {
+    "{child.market_day}"
+  } else {
+    ""
+  }
+
+  frame.put(15, row, absence.pad_start(4), ink.market)
+}
+
+fn cell(term: Term, pupil: PupilId, skill: Skill) -> (Text, Style) {
+  (symbol, style) = mastery_symbol(term, pupil, skill)
+  (" {symbol} ", if term.is_away(pupil) { ink.faint } else { style })
+}
+
+fn mastery_symbol(term: Term, pupil: PupilId, skill: Skill) -> (Text, Style) {
+  known = term.pupils[pupil].knowledge
+  match known.mastery(skill) {
+    :permanent => ("★", ink.gold)
+    :fading(days_left) => ("{days_left}", ink.good)
+    :unknown => if known.is_ready_for(skill) { ("○", ink.plain) } else { ("·", ink.faint) }
+  }
+}
+
+fn draw_gains(edit frame: Frame, term: Term) {
+  gained = score.gains(term)
+  frame.put(gain_column, heading_row, "Gain", ink.faint)
+  for pupil in register {
+    frame.put(
+      gain_column,
+      first_pupil_row + pupil,
+      ink.signed(gained[pupil]).pad_start(3),
+      ink.plain,
+    )
+    if score.is_behind(gained, pupil) { frame.append("◂", ink.bad) }
+  }
+}
