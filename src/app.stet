@@ -1,7 +1,7 @@
 // The state of the interface, and what the player can do to it. It knows nothing about the screen.
 import ./class { PupilId, class_size }
 import ./skills { Skill, skill_count }
-import ./term { Term }
+import ./term { Leader, Lesson, Term, everyone }
 
 pub data App {
   class_number: Int,
@@ -9,6 +9,8 @@ pub data App {
   // The cursor is on this pupil's row, in this skill's column.
   pupil: PupilId = 0,
   skill: Skill = :letters,
+  // Which of `leaders` is highlighted.
+  choice: Size = 0,
 }
 
 pub fn App.new(class_number: Int) -> App {
@@ -19,4 +21,31 @@ pub fn App.new(class_number: Int) -> App {
 pub fn App.move_cursor(edit self, columns: Int, rows: Int) {
   @pupil = (@pupil + rows).floor_mod(class_size)
   @skill = Skill.all[(Int(@skill) + columns).floor_mod(skill_count)]
+  @choice = 0
+}
+
+// Returns who could give the lesson under the cursor. The child's own circle comes first, and then
+// others that are already open, since joining one takes nobody else's day.
+pub fn App.leaders(self) -> List<Leader> {
+  able = everyone.filter(leader => @term.refusal(@pupil, Lesson { leader, skill: @skill }) is none)
+  able.sorted_by(leader => (@term.seats[@pupil]?.leader != leader, @term.topic(leader) is none))
+}
+
+pub fn App.choose_next_leader(edit self) {
+  @choice = if @choice + 1 < @leaders().size { @choice + 1 } else { 0 }
+}
+
+// This does nothing if nobody can give the lesson. The screen already says why.
+pub fn App.seat(edit self) {
+  leader = @leaders().get(@choice) else return
+  @term.seat(@pupil, Lesson { leader, skill: @skill }) catch _ {
+    panic("only able leaders are offered")
+  }
+
+  @choice = 0
+}
+
+pub fn App.unseat(edit self) {
+  @term.unseat(@pupil)
+  @choice = 0
 }

@@ -15,7 +15,7 @@ pub const beginners: [PupilId; 7] = [5, 6, 7, 8, 9, 10, 11]
 
 pub fn sample_class() -> Class {
   beginner = Pupil {
-    name: "",
+    name: "Kusi",
     age: 6,
     languages: [:quechua],
     knowledge: Knowledge.new(),

@@ -11,6 +11,8 @@ pub const strong = Style { bold: true }
 pub const gold = Style { color: :yellow, bold: true }
 pub const good = Style { color: :green }
 pub const bad = Style { color: :red, bold: true }
+pub const learning = Style { color: :cyan, bold: true }
+pub const helping = Style { color: :magenta, bold: true }
 pub const market = Style { color: :yellow }
 
 pub fn signed(number: Int) -> Text {

@@ -1,18 +1,21 @@
 // The screen on which the player plans a day.
 import extra/tui { Frame, Style }
+import ./advice
 import ./app { App }
 import ./class { Language, PupilId, market_days, register }
 import ./ink
 import ./score
 import ./skills { Skill }
-import ./term { Term, term_days }
+import ./term { Term, everyone, term_days }
 
 const heading_row = 2
 const first_pupil_row = 3
 const first_skill_column = 20
 const skill_width = 4
 const gain_column = 56
+const circles_column = 62
 const legend_row = 15
+const advice_row = 16
 
 table language_color(language: Language) -> tui.Color {
   :quechua => :green
@@ -24,6 +27,8 @@ pub fn draw(edit frame: Frame, app: App) {
   draw_header(edit frame, app.term)
   draw_register(edit frame, app)
   draw_gains(edit frame, app.term)
+  draw_circles(edit frame, app.term)
+  advice.draw(edit frame, advice_row, app)
 }
 
 fn draw_header(edit frame: Frame, term: Term) {
@@ -93,6 +98,8 @@ fn draw_pupil(edit frame: Frame, term: Term, pupil: PupilId, has_cursor: Bool) {
 
 fn cell(term: Term, pupil: PupilId, skill: Skill) -> (Text, Style) {
   (symbol, style) = mastery_symbol(term, pupil, skill)
+  if term.activity(pupil) == :learning(skill) { return ("({symbol})", ink.learning) }
+  if term.activity(pupil) == :explaining(skill) { return ("<{symbol}>", ink.helping) }
   (" {symbol} ", if term.is_away(pupil) { ink.faint } else { style })
 }
 
@@ -116,5 +123,40 @@ fn draw_gains(edit frame: Frame, term: Term) {
       ink.plain,
     )
     if score.is_behind(gained, pupil) { frame.append("◂", ink.bad) }
+  }
+}
+
+// Everyone in the school gets one row, with the learners nested under their leaders.
+fn draw_circles(edit frame: Frame, term: Term) {
+  var lines = List<(Text, Style)>()
+  for leader in everyone {
+    if term.topic(leader) is some(topic) {
+      lines.push(("{term.name(leader)}: {topic.title}", ink.helping))
+    } else if leader is :teacher {
+      lines.push(("Teacher: free", ink.plain))
+    }
+
+    learners = term.learners(leader)
+    for learner in learners {
+      branch = if learners.last() == learner { "└" } else { "├" }
+      lines.push((" {branch} {term.pupils[learner].name}", ink.learning))
+    }
+  }
+
+  for pupil in register.filter(pupil => term.activity(pupil) is :idle) {
+    name = term.pupils[pupil].name
+    lines.push(
+      if term.is_away(pupil) {
+        ("{name}: at market", ink.market)
+      } else {
+        ("{name}: alone", ink.faint)
+      }
+    )
+  }
+
+  frame.put(circles_column, heading_row, "Today's circles", ink.faint)
+  for row in heading_row..=legend_row { frame.put(circles_column - 2, row, "│", ink.faint) }
+  for index, (text, style) in lines {
+    frame.put(circles_column, first_pupil_row + index, text, style)
   }
 }

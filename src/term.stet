@@ -17,6 +17,8 @@ pub type Day = Int where 1 <= it <= term_days + 1
 
 pub type Leader = teacher | helper(PupilId)
 
+pub const everyone: List<Leader> = [Leader.teacher] + register.map(pupil => Leader.helper(pupil))
+
 // The children who have the same lesson make up a circle.
 pub data Lesson { leader: Leader, skill: Skill }
 
@@ -101,6 +103,13 @@ pub fn Term.new(take pupils: Class) -> Term {
 }
 
 pub fn Term.is_over(self) -> Bool { @day > term_days }
+
+pub fn Term.name(self, leader: Leader) -> Str {
+  match leader {
+    :teacher => "Teacher"
+    :helper(helper) => @pupils[helper].name
+  }
+}
 
 pub fn Term.is_away(self, pupil: PupilId) -> Bool { @pupils[pupil].market_day == @day }
 

@@ -20,6 +20,9 @@ fn handle_morning_keys(edit app: App) {
   if ui.is_pressed(:right) or is_typed('l') { app.move_cursor(1, 0) }
   if ui.is_pressed(:up) or is_typed('k') { app.move_cursor(0, -1) }
   if ui.is_pressed(:down) or is_typed('j') { app.move_cursor(0, 1) }
+  if ui.is_pressed(:tab) { app.choose_next_leader() }
+  if ui.is_pressed(:enter) or is_typed(' ') { app.seat() }
+  if ui.is_pressed(:backspace) or is_typed('x') { app.unseat() }
 }
 
 fn draw_centered(edit frame: Frame, app: App) {

@@ -45,3 +45,36 @@ test "a terminal that's too small says so" {
   var app = sample_app()
   expect press(edit app, "", each((79, 24), (80, 23))).text().contains("80 by 24")
 }
+
+test "the panel says who can give a lesson, and why the others can't" {
+  expect screen_after("k")
+    .contains("Learn from: [Teacher] Rosa Tupaq\nNot from: Inti (at the market)")
+  expect screen_after("jjj").contains(
+    "Nobody can give this lesson now.\nNot from: Teacher, Rosa, Tupaq, Inti (no shared language)"
+  )
+  expect screen_after("hh").contains("Rosa · Maps · needs Reading, Counting, Sums")
+  expect screen_after("jjjj").contains("Inti is at the market.")
+}
+
+test "Enter or Space nests a learner under the leader that Tab chose" {
+  seat = each("\r", " ")
+  screen = screen_after("jj{seat}kkk\t{seat}")
+  circles = screen.lines()[3..8].map(line => line.cut_text("│ ").1 else "")
+  expect circles == ["Teacher: Letters", "└ Nina", "Rosa: Letters", "└ Kusi", "Tupaq: alone"]
+  expect screen.contains("Rosa 9 Q 3 <3>") and screen.contains("Nina 6 AS 3 (○)")
+}
+
+test "a circle that's already open is offered first, until it's full" {
+  expect screen_after("k\t\rk").contains("Learn from: [Rosa] Teacher Tupaq")
+  expect screen_after("k\t\rk\rk").contains("Not from: Rosa (circle full)")
+}
+
+test "Tab wraps around, and moving the cursor forgets it" {
+  expect screen_after(each("k\t\t\t", "k\tkj")) == screen_after("k")
+}
+
+test "x takes a lesson back, and a lesson that nobody can give changes nothing" {
+  expect screen_after("k\rx") == screen_after("k")
+  expect screen_after("k\t\rjx") == screen_after("")
+  expect screen_after("jjj\t\r") == screen_after("jjj")
+}
