@@ -6,6 +6,8 @@ import ./term { Leader, Lesson, Term, everyone }
 pub data App {
   class_number: Int,
   term: Term,
+  // Each earlier morning, with the circles that were taught that day.
+  past: List<Term> = [],
   // The cursor is on this pupil's row, in this skill's column.
   pupil: PupilId = 0,
   skill: Skill = :letters,
@@ -47,5 +49,17 @@ pub fn App.seat(edit self) {
 
 pub fn App.unseat(edit self) {
   @term.unseat(@pupil)
+  @choice = 0
+}
+
+pub fn App.teach(edit self) {
+  @past.push(@term)
+  @term.teach()
+  @choice = 0
+}
+
+// Goes back to yesterday morning, with its circles as they were arranged.
+pub fn App.undo_day(edit self) {
+  @term = @past.pop() else return
   @choice = 0
 }

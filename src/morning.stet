@@ -4,6 +4,7 @@ import ./advice
 import ./app { App }
 import ./class { Language, PupilId, market_days, register }
 import ./ink
+import ./news
 import ./score
 import ./skills { Skill }
 import ./term { Term, everyone, term_days }
@@ -16,6 +17,7 @@ const gain_column = 56
 const circles_column = 62
 const legend_row = 15
 const advice_row = 16
+const news_row = 21
 
 table language_color(language: Language) -> tui.Color {
   :quechua => :green
@@ -29,6 +31,11 @@ pub fn draw(edit frame: Frame, app: App) {
   draw_gains(edit frame, app.term)
   draw_circles(edit frame, app.term)
   advice.draw(edit frame, advice_row, app)
+  if app.past.last() is some(yesterday) {
+    frame.put(1, news_row, news.since(yesterday, app.term), ink.plain)
+  }
+
+  frame.put(1, news_row + 1, news.next_market(app.term), ink.market)
 }
 
 fn draw_header(edit frame: Frame, term: Term) {
@@ -43,7 +50,13 @@ fn draw_header(edit frame: Frame, term: Term) {
     }
   }
 
-  frame.put(62, 0, "Score {score.total(score.gains(term))}", ink.strong)
+  var tomorrow = copy term
+  tomorrow.teach()
+  (now, tonight) = (score.total(score.gains(term)), score.total(score.gains(tomorrow)))
+  frame.put(circles_column, 0, "Score {now}", ink.strong)
+  if tonight != now {
+    frame.append(" → {tonight}", if tonight > now { ink.good } else { ink.bad })
+  }
 }
 
 fn skill_column(skill: Skill) -> Int { first_skill_column + Int(skill) * skill_width }
@@ -100,6 +113,10 @@ fn cell(term: Term, pupil: PupilId, skill: Skill) -> (Text, Style) {
   (symbol, style) = mastery_symbol(term, pupil, skill)
   if term.activity(pupil) == :learning(skill) { return ("({symbol})", ink.learning) }
   if term.activity(pupil) == :explaining(skill) { return ("<{symbol}>", ink.helping) }
+  if term.pupils[pupil].knowledge.has(skill) and not term.knowledge_tomorrow(pupil).has(skill) {
+    return ("!{symbol}!", ink.bad)
+  }
+
   (" {symbol} ", if term.is_away(pupil) { ink.faint } else { style })
 }
 

@@ -2,13 +2,16 @@
 import extra/term_ui as ui
 import extra/tui { Frame }
 import ./app { App }
+import ./class
 import ./ink
 import ./morning
+import ./report
 
 // This runs again after every key, so change the state only inside a handler, such as
 // `if ui.is_pressed(…)`.
 pub fn show(edit app: App) {
-  handle_morning_keys(edit app)
+  if app.term.is_over() { handle_report_keys(edit app) } else { handle_morning_keys(edit app) }
+  if is_typed('u') { app.undo_day() }
   if is_typed('q') { ui.quit() }
   ui.canvas((edit frame) => draw_centered(edit frame, app))
 }
@@ -23,6 +26,12 @@ fn handle_morning_keys(edit app: App) {
   if ui.is_pressed(:tab) { app.choose_next_leader() }
   if ui.is_pressed(:enter) or is_typed(' ') { app.seat() }
   if ui.is_pressed(:backspace) or is_typed('x') { app.unseat() }
+  if is_typed('t') { app.teach() }
+}
+
+fn handle_report_keys(edit app: App) {
+  if is_typed('r') { app = App.new(app.class_number) }
+  if is_typed('n') { app = App.new(class.random_number()) }
 }
 
 fn draw_centered(edit frame: Frame, app: App) {
@@ -34,6 +43,36 @@ fn draw_centered(edit frame: Frame, app: App) {
   }
 
   var page = Frame.new((ink.columns, ink.rows))
-  morning.draw(edit page, app)
+  draw_page(edit page, app)
   frame.put_frame((frame.columns - ink.columns) / 2, (frame.rows - ink.rows) / 2, page)
+}
+
+fn draw_page(edit page: Frame, app: App) {
+  if app.term.is_over() {
+    report.draw(edit page, app)
+    draw_keys(edit page, [
+      ("r", "same class again"),
+      ("n", "new class"),
+      ("u", "undo day"),
+      ("q", "quit"),
+    ])
+  } else {
+    morning.draw(edit page, app)
+    draw_keys(edit page, [
+      ("Enter", "seat"),
+      ("Tab", "who"),
+      ("x", "unseat"),
+      ("t", "teach"),
+      ("u", "undo day"),
+      ("q", "quit"),
+    ])
+  }
+}
+
+fn draw_keys(edit page: Frame, keys: [(Str, Str)]) {
+  page.put(0, ink.rows - 1, "", ink.plain)
+  for (key, action) in keys {
+    page.append(" {key}", ink.strong)
+    page.append(" {action} ", ink.faint)
+  }
 }

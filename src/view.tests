@@ -78,3 +78,51 @@ test "x takes a lesson back, and a lesson that nobody can give changes nothing" 
   expect screen_after("k\t\rjx") == screen_after("")
   expect screen_after("jjj\t\r") == screen_after("jjj")
 }
+
+test "t teaches the day, and the next morning tells what came of it" {
+  screen = screen_after("jj\rkkk\t\rt")
+  expect screen.contains("Day 2 of 12") and screen.contains("Teacher: free")
+  expect screen.contains("Rosa 9 Q 3 ★") and screen.contains("Nina 6 AS 3 3 ○")
+  expect screen.contains("Yesterday: 2 skills learned, 1 made permanent, 0 forgotten.")
+  expect screen_after("ttt").contains("Yesterday: 0 skills learned, 0 made permanent, 2 forgotten.")
+}
+
+test "a skill that will be lost tonight is flagged until a lesson saves it" {
+  expect screen_after("tt").contains("Inti 6 Q !1!")
+  expect screen_after("tt").contains("Score 0 → -2")
+  expect screen_after("ttjjjjl\r").contains("Inti 6 Q 1 (○)")
+}
+
+test "the next market is announced each morning" {
+  var app = App.new(1)
+  names = app.term.pupils.filter(child => child.market_day == 7).map(child => child.name).join(", ")
+  expect press(edit app, "ttt").text().contains("Away at the market on day 7: {names}.")
+  expect press(edit app, "tt").text().contains("Away at the market tomorrow: {names}.")
+  expect press(edit app, "t").text().contains("Away at the market today: {names}.")
+  expect press(edit app, "ttttt").text().contains("No more markets this term.")
+}
+
+test "u goes back to yesterday's circles, but not before the first day" {
+  expect screen_after("k\rtu") == screen_after("k\r")
+  expect screen_after("u") == screen_after("")
+  expect screen_after("t".repeat(12) + "u") == screen_after("t".repeat(11))
+}
+
+test "the term ends with a report on everyone" {
+  screen = screen_after("k\t\r" + "t".repeat(11) + "\rt")
+  expect screen.contains("Rosa ★ · · · · · · · · +1 ■ 1")
+  expect screen.contains("Tupaq ☆ · · · · · · · · 0◂ 0")
+  expect screen.contains("Inti × · · · · · · · · -1◂ 0")
+  expect screen.contains("Kusi ● · · · · · · · · +1 ■ 0")
+  expect screen.contains("Score -1, from the three who gained least: Inti -1, Tupaq 0, Nina 0.")
+}
+
+test "the report ignores the morning's keys, and r and n begin another term" {
+  var app = App.new(-5)
+  report_text = press(edit app, "t".repeat(12)).text()
+  expect press(edit app, "tj\rx").text() == report_text
+  _ = press(edit app, "r")
+  expect app == App.new(-5)
+  _ = press(edit app, "t".repeat(12) + "n")
+  expect app.class_number != -5 and app == App.new(app.class_number)
+}

@@ -1,0 +1,72 @@
+// The screen that ends a term, with a line on each pupil's progress.
+import extra/tui { Frame, Style }
+import ./app { App }
+import ./class { PupilId, register }
+import ./ink
+import ./knowledge { Mastery }
+import ./score
+import ./skills { Skill }
+
+const heading_row = 2
+const first_pupil_row = 3
+const summary_row = 17
+const gain_column = 45
+const helped_column = 68
+
+pub fn draw(edit frame: Frame, app: App) {
+  frame.put(1, 0, "End-of-term report", ink.gold)
+  frame.append(" · class {app.class_number}", ink.plain)
+  frame.put(
+    1,
+    heading_row,
+    "Pupil   {Skill.all.map(skill => skill.heading).join(" ")} Gain",
+    ink.faint,
+  )
+  frame.put(helped_column, heading_row, "Days helped", ink.faint)
+
+  gained = score.gains(app.term)
+  for pupil in register { draw_pupil(edit frame, app, pupil, gained) }
+  frame.put(
+    1,
+    summary_row - 2,
+    "★ made permanent  ● learned  ☆ ○ as at the start  × forgotten  ◂ gained least",
+    ink.faint,
+  )
+  draw_summary(edit frame, app, gained)
+}
+
+fn draw_pupil(edit frame: Frame, app: App, pupil: PupilId, gained: score.Gains) {
+  child = app.term.pupils[pupil]
+  row = first_pupil_row + pupil
+  frame.put(1, row, child.name.pad_end(8), ink.plain)
+  for skill in Skill.all {
+    (symbol, style) =
+      change_symbol(app.term.known_at_start[pupil].mastery(skill), child.knowledge.mastery(skill))
+    frame.append(" {symbol}  ", style)
+  }
+
+  is_behind = score.is_behind(gained, pupil)
+  frame.put(gain_column, row, ink.signed(gained[pupil]).pad_start(3), ink.plain)
+  frame.append(if is_behind { "◂ " } else { "  " }, ink.bad)
+  frame.append("■".repeat(max(gained[pupil], 0)), if is_behind { ink.bad } else { ink.good })
+
+  days_helped = app.past.count(day => day.activity(pupil) is :explaining(_))
+  frame.put(helped_column, row, "{days_helped}".pad_start(7), ink.plain)
+}
+
+table change_symbol(at_start: Mastery, at_end: Mastery) -> (Str, Style) {
+  :permanent | :permanent => ("☆", ink.faint)
+  _          | :permanent => ("★", ink.gold)
+  :unknown   | :fading(_) => ("●", ink.good)
+  _          | :fading(_) => ("○", ink.faint)
+  :unknown   | :unknown   => ("·", ink.faint)
+  _          | :unknown   => ("×", ink.bad)
+}
+
+fn draw_summary(edit frame: Frame, app: App, gained: score.Gains) {
+  parts = score.furthest_behind(gained)
+    .map(pupil => "{app.term.pupils[pupil].name} {ink.signed(gained[pupil])}")
+  frame.put(0, summary_row - 1, "─".repeat(ink.columns), ink.faint)
+  frame.put(1, summary_row, "Score {score.total(gained)}", ink.gold)
+  frame.append(", from the three who gained least: {parts.join(", ")}.", ink.plain)
+}
