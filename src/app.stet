@@ -1,10 +1,12 @@
 // The state of the interface, and what the player can do to it. It knows nothing about the screen.
 import ./class { PupilId, class_size }
 import ./skills { Skill, skill_count }
+import ./substitute
 import ./term { Leader, Lesson, Term, everyone }
 
 pub data App {
   class_number: Int,
+  score_to_beat: Int,
   term: Term,
   // Each earlier morning, with the circles that were taught that day.
   past: List<Term> = [],
@@ -13,10 +15,18 @@ pub data App {
   skill: Skill = :letters,
   // Which of `leaders` is highlighted.
   choice: Size = 0,
+  is_guide_open: Bool = false,
+  is_confirming_quit: Bool = false,
 }
 
 pub fn App.new(class_number: Int) -> App {
-  App { class_number, term: Term.new(class.deal(class_number)) }
+  pupils = class.deal(class_number)
+  App { class_number, score_to_beat: substitute.score_with(pupils), term: Term.new(pupils) }
+}
+
+pub fn App.has_unfinished_term(self) -> Bool {
+  has_begun = @term.day > 1 or @term.seats.any(seat => seat is not none)
+  has_begun and not @term.is_over()
 }
 
 // The cursor wraps around at each edge of the register.
@@ -49,6 +59,11 @@ pub fn App.seat(edit self) {
 
 pub fn App.unseat(edit self) {
   @term.unseat(@pupil)
+  @choice = 0
+}
+
+pub fn App.seat_the_rest(edit self) {
+  substitute.seat_the_rest(edit @term)
   @choice = 0
 }
 

@@ -36,6 +36,7 @@ fn run_on_screen(edit app: App) -> ui.Ending {
 fn main() -> u8 {
   options = cli.read<Options>("one-teacher") catch e { return cli.report(e) }
   var app = App.new(options.class else class.random_number())
+  app.is_guide_open = true
   ending = run_on_screen(edit app) catch e {
     return io.report(1, "one-teacher: can't use the terminal: {e}")
   }

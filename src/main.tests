@@ -19,6 +19,19 @@ test "q quits, and the terminal is put back" {
   expect Stdout.out.contains("Twelve")
 }
 
+test "--class chooses the class" {
+  run_as_written()
+  Env.arguments = ["--class", "31415"]
+  Stdin.after(1s, "\r" + "t".repeat(12))
+  Stdin.after(2s, "q")
+  expect main() == 0 and Stdout.out.contains("31415")
+}
+
+test "a class that isn't a number is refused" {
+  Env.arguments = ["--class", each("seven", "99999999999999999999")]
+  expect main() == 2
+}
+
 test "Ctrl-C isn't a success" {
   run_as_written()
   Stdin.after(1s, "\x03")

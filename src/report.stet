@@ -69,4 +69,25 @@ fn draw_summary(edit frame: Frame, app: App, gained: score.Gains) {
   frame.put(0, summary_row - 1, "─".repeat(ink.columns), ink.faint)
   frame.put(1, summary_row, "Score {score.total(gained)}", ink.gold)
   frame.append(", from the three who gained least: {parts.join(", ")}.", ink.plain)
+  frame.put(
+    1,
+    summary_row + 1,
+    "A substitute teacher scores {app.score_to_beat} with this class.",
+    ink.plain,
+  )
+  frame.put(1, summary_row + 3, verdict(score.total(gained) - app.score_to_beat), ink.strong)
 }
+
+// `lead` is how far the player's score is above the substitute's.
+fn verdict(lead: Int) -> Str {
+  match lead {
+    0 => "You matched the substitute. Planning a day or two ahead will beat them."
+    1..=3 => "You beat the substitute. The parents ask you to stay for another year."
+    -4..=-1 => "A near thing. Those three needed a little more of the school's time."
+    _ if lead > 0 => "A remarkable term! Families in the next valley are asking about places."
+    else => "Some children were left behind. Let more of them teach each other."
+  }
+}
+
+expect verdict(3).starts_with("You beat") and verdict(4).starts_with("A remarkable")
+expect verdict(-4).starts_with("A near") and verdict(-5).starts_with("Some children")

@@ -3,20 +3,58 @@ import extra/term_ui as ui
 import extra/tui { Frame }
 import ./app { App }
 import ./class
+import ./guide
 import ./ink
 import ./morning
 import ./report
 
+const guide_keys = [("Enter", "to the classroom"), ("q", "quit")]
+const report_keys = [("r", "same class again"), ("n", "new class"), ("u", "undo"), ("q", "quit")]
+
+const morning_keys = [
+  ("Enter", "seat"),
+  ("Tab", "who"),
+  ("x", "free"),
+  ("s", "seat rest"),
+  ("t", "teach"),
+  ("u", "undo day"),
+  ("?", "help"),
+  ("q", "quit"),
+]
+
 // This runs again after every key, so change the state only inside a handler, such as
 // `if ui.is_pressed(…)`.
 pub fn show(edit app: App) {
-  if app.term.is_over() { handle_report_keys(edit app) } else { handle_morning_keys(edit app) }
-  if is_typed('u') { app.undo_day() }
-  if is_typed('q') { ui.quit() }
+  if app.is_confirming_quit { handle_quitting_keys(edit app) } else { handle_keys(edit app) }
   ui.canvas((edit frame) => draw_centered(edit frame, app))
 }
 
 fn is_typed(letter: Char) -> Bool { ui.is_pressed(:char(letter)) }
+
+fn handle_quitting_keys(edit app: App) {
+  if is_typed('y') { ui.quit() }
+  if is_typed('n') or ui.is_pressed(:escape) { app.is_confirming_quit = false }
+}
+
+fn handle_keys(edit app: App) {
+  if app.is_guide_open {
+    handle_guide_keys(edit app)
+  } else {
+    if app.term.is_over() { handle_report_keys(edit app) } else { handle_morning_keys(edit app) }
+    if is_typed('u') { app.undo_day() }
+    if is_typed('?') { app.is_guide_open = true }
+  }
+
+  if is_typed('q') {
+    if app.has_unfinished_term() { app.is_confirming_quit = true } else { ui.quit() }
+  }
+}
+
+fn handle_guide_keys(edit app: App) {
+  if ui.is_pressed(:enter) or ui.is_pressed(:escape) or is_typed(' ') or is_typed('?') {
+    app.is_guide_open = false
+  }
+}
 
 fn handle_morning_keys(edit app: App) {
   if ui.is_pressed(:left) or is_typed('h') { app.move_cursor(-1, 0) }
@@ -26,6 +64,7 @@ fn handle_morning_keys(edit app: App) {
   if ui.is_pressed(:tab) { app.choose_next_leader() }
   if ui.is_pressed(:enter) or is_typed(' ') { app.seat() }
   if ui.is_pressed(:backspace) or is_typed('x') { app.unseat() }
+  if is_typed('s') { app.seat_the_rest() }
   if is_typed('t') { app.teach() }
 }
 
@@ -48,24 +87,19 @@ fn draw_centered(edit frame: Frame, app: App) {
 }
 
 fn draw_page(edit page: Frame, app: App) {
-  if app.term.is_over() {
+  if app.is_guide_open {
+    guide.draw(edit page)
+    draw_keys(edit page, guide_keys)
+  } else if app.term.is_over() {
     report.draw(edit page, app)
-    draw_keys(edit page, [
-      ("r", "same class again"),
-      ("n", "new class"),
-      ("u", "undo day"),
-      ("q", "quit"),
-    ])
+    draw_keys(edit page, report_keys)
   } else {
     morning.draw(edit page, app)
-    draw_keys(edit page, [
-      ("Enter", "seat"),
-      ("Tab", "who"),
-      ("x", "unseat"),
-      ("t", "teach"),
-      ("u", "undo day"),
-      ("q", "quit"),
-    ])
+    draw_keys(edit page, morning_keys)
+  }
+
+  if app.is_confirming_quit {
+    page.put(1, ink.rows - 1, "Quit and lose this term? (y/n)".pad_end(ink.columns), ink.bad)
   }
 }
 

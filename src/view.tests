@@ -2,7 +2,9 @@
 import ./classroom { sample_class }
 import ./term { Term }
 
-fn sample_app() -> App { App { class_number: 1, term: Term.new(sample_class()) } }
+fn sample_app() -> App {
+  App { class_number: 1, score_to_beat: 20, term: Term.new(sample_class()) }
+}
 
 fn press(edit app: App, keys: Str, size: (Int, Int) = (80, 24)) -> Frame {
   var session = ui.Session.new(size)
@@ -125,4 +127,45 @@ test "the report ignores the morning's keys, and r and n begin another term" {
   expect app == App.new(-5)
   _ = press(edit app, "t".repeat(12) + "n")
   expect app.class_number != -5 and app == App.new(app.class_number)
+}
+
+test "leaving every morning to the substitute ties the score to beat" {
+  var app = App.new(7)
+  expect press(edit app, "").text().contains("To beat {app.score_to_beat}")
+  screen = press(edit app, "st".repeat(12)).text()
+  expect screen.contains("Score {app.score_to_beat},") and screen.contains("You matched")
+}
+
+test "the guide covers the morning, which waits unchanged" {
+  expect screen_after("?").contains("A lesson needs a shared language")
+  expect screen_after("k\r?tsjx" + each("\r", " ", "?", "\x1b")) == screen_after("k\r")
+}
+
+fn quits_after(keys: Str) -> Bool {
+  var app = sample_app(), session = ui.Session.new((80, 24))
+  session.send_keys(keys)
+  _ = session.render((edit provider) => with ui.View = edit provider { show(edit app) })
+  session.has_quit()
+}
+
+test "q asks first only if a term would be lost" {
+  expect quits_after("q") and quits_after("t".repeat(12) + "q") and quits_after("tqy")
+  expect not quits_after("tq") and not quits_after("\rq") and not quits_after("tqny")
+  expect screen_after("tq").contains("Quit and lose this term?")
+  expect screen_after("tqtn") == screen_after("t")
+}
+
+// A Session doesn't hide a panic as the real loop does, so this would find one.
+test "any keys keep one past morning for each day, and highlight a leader who is on offer" (
+  choices: List<u8>,
+) {
+  var app = sample_app(), session = ui.Session.new((80, 24))
+  _ = session.render((edit provider) => with ui.View = edit provider { show(edit app) })
+  for choice in choices {
+    events = session.active_events()
+    session.send_event(events[choice % events.size])
+    _ = session.render((edit provider) => with ui.View = edit provider { show(edit app) })
+    expect app.past.size == app.term.day - 1
+    expect app.choice == 0 or app.choice < app.leaders().size
+  }
 }
