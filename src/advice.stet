@@ -1,15 +1,18 @@
 // The panel that says who can teach the skill under the cursor, and why the others can't.
 import extra/tui { Frame, Run, Style }
 import ./app { App }
+import ./class { register }
 import ./ink
 import ./skills { Skill, builds_on }
 import ./term { Lesson, Refusal, everyone }
+
+const text_rows = 4
 
 table explanation(reason: Refusal) -> Str {
   :learner_away or :helper_away => "at the market"
   :not_ready                    => "not ready for it"
   :already_permanent            => "already sure of it"
-  :learner_is_helping           => "leading a circle"
+  :learner_is_helping           => "leading a circle. Press x to break it up"
   :own_helper                   => "the learner"
   :helper_lacks_skill           => "new to it"
   :no_shared_language           => "no shared language"
@@ -24,14 +27,13 @@ pub fn draw(edit frame: Frame, top: Int, app: App) {
   frame.put(1, top, " {name} · {app.skill.title} ", ink.strong)
   frame.append("· {standing(app)} ", ink.plain)
 
-  if app.term.learner_refusal(app.pupil, app.skill) is some(reason) {
-    frame.put(1, top + 1, "{name} is {explanation(reason)}.", ink.plain)
-    return
+  as_learner: List<Run> = match app.term.learner_refusal(app.pupil, app.skill) {
+    some(reason) => [Run { text: "{name} is {explanation(reason)}." }]
+    none => offers(app) + obstacles(app)
   }
 
-  for index, row in tui.wrap(offers(app) + obstacles(app), ink.columns - 2) {
-    frame.put_row(1, top + 1 + index, row)
-  }
+  rows = tui.wrap(as_learner + as_helper(app), ink.columns - 2)
+  for index, row in rows.first_items(text_rows) { frame.put_row(1, top + 1 + index, row) }
 }
 
 fn standing(app: App) -> Text {
@@ -83,4 +85,17 @@ fn obstacles(app: App) -> List<Run> {
   if names.is_empty() { return [] }
   groups = names.map((reason, group) => "{group.join(", ")} ({explanation(reason)})")
   [Run { text: "\nNot from: {groups.join("; ")}", style: ink.faint }]
+}
+
+// Lists the classmates to whom this child could bring the skill for the first time.
+fn as_helper(app: App) -> List<Run> {
+  lesson = Lesson { leader: :helper(app.pupil), skill: app.skill }
+  able = register.filter(
+    pupil => app.term.seats[pupil] != lesson and app.term.refusal(pupil, lesson) is none
+  )
+  newcomers =
+    able.map(pupil => app.term.pupils[pupil]).filter(child => not child.knowledge.has(app.skill))
+  if newcomers.is_empty() { return [] }
+  names = newcomers.map(child => child.name).join(", ")
+  [Run { text: "\nCould pass it on to: {names}", style: ink.good }]
 }

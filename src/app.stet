@@ -1,5 +1,5 @@
 // The state of the interface, and what the player can do to it. It knows nothing about the screen.
-import ./class { PupilId, class_size }
+import ./class { PupilId, class_size, register }
 import ./skills { Skill, skill_count }
 import ./substitute
 import ./term { Leader, Lesson, Term, everyone }
@@ -11,8 +11,8 @@ pub data App {
   // Each earlier morning, with the circles that were taught that day.
   past: List<Term> = [],
   // The cursor is on this pupil's row, in this skill's column.
-  pupil: PupilId = 0,
-  skill: Skill = :letters,
+  pupil: PupilId,
+  skill: Skill,
   // Which of `leaders` is highlighted.
   choice: Size = 0,
   is_guide_open: Bool = false,
@@ -21,7 +21,19 @@ pub data App {
 
 pub fn App.new(class_number: Int) -> App {
   pupils = class.deal(class_number)
-  App { class_number, score_to_beat: substitute.score_with(pupils), term: Term.new(pupils) }
+  term = Term.new(pupils)
+
+  // The cursor starts where Enter will work, to show a new player how a circle is made.
+  first_lesson = Lesson { leader: :teacher, skill: :letters }
+  pupil = register.last_where(pupil => term.refusal(pupil, first_lesson) is none)
+    else panic("five children have no permanent skill, and only three can't follow the teacher")
+  App {
+    class_number,
+    score_to_beat: substitute.score_with(pupils),
+    term,
+    pupil,
+    skill: first_lesson.skill,
+  }
 }
 
 pub fn App.has_unfinished_term(self) -> Bool {

@@ -27,6 +27,7 @@ table language_color(language: Language) -> tui.Color {
 
 pub fn draw(edit frame: Frame, app: App) {
   draw_header(edit frame, app.term)
+  frame.put(1, 1, "Class {app.class_number}", ink.faint)
   frame.put(circles_column, 1, "To beat {app.score_to_beat}", ink.faint)
   draw_register(edit frame, app)
   draw_gains(edit frame, app.term)

@@ -81,7 +81,7 @@ fn draw_summary(edit frame: Frame, app: App, gained: score.Gains) {
 // `lead` is how far the player's score is above the substitute's.
 fn verdict(lead: Int) -> Str {
   match lead {
-    0 => "You matched the substitute. Planning a day or two ahead will beat them."
+    0 => "You matched the substitute. Try planning a day or two ahead."
     1..=3 => "You beat the substitute. The parents ask you to stay for another year."
     -4..=-1 => "A near thing. Those three needed a little more of the school's time."
     _ if lead > 0 => "A remarkable term! Families in the next valley are asking about places."

@@ -3,7 +3,13 @@ import ./classroom { sample_class }
 import ./term { Term }
 
 fn sample_app() -> App {
-  App { class_number: 1, score_to_beat: 20, term: Term.new(sample_class()) }
+  App {
+    class_number: 1,
+    score_to_beat: 20,
+    term: Term.new(sample_class()),
+    pupil: 0,
+    skill: :letters,
+  }
 }
 
 fn press(edit app: App, keys: Str, size: (Int, Int) = (80, 24)) -> Frame {
@@ -168,4 +174,15 @@ test "any keys keep one past morning for each day, and highlight a leader who is
     expect app.past.size == app.term.day - 1
     expect app.choice == 0 or app.choice < app.leaders().size
   }
+}
+
+test "the panel says who is waiting for a skill that the child has" {
+  expect screen_after("j").contains("Tupaq is already sure of it.\nCould pass it on to: Kusi,")
+  expect not screen_after("k\t\t\rjj").contains("Could pass it on")
+  expect screen_after("k\t\rj").contains("Rosa is leading a circle. Press x to break it up.")
+}
+
+test "the first Enter of a term seats a child with the teacher" (number: Int) {
+  var app = App.new(number)
+  expect press(edit app, "\r").text().contains("Teacher: Letters")
 }
