@@ -17,3 +17,15 @@
 4. A skill that goes unused fades, and one that's used today isn't lost tonight.
 5. An absence is never a surprise, and a child who's at the market neither learns nor explains.
 6. The score follows the pupils who gained least, and nobody else's progress makes up for them.
+
+## Other rules that a player would notice
+- One lesson is enough to learn a skill, and a child can take it again while it's fading.
+- Skills fade on a market day, as on any day that a child spends alone.
+- Children begin with none to three skills, by age. The newest is fading, and the rest are permanent.
+- A gain is negative if a child has lost more than they've learned, so a score can be too.
+- Seating a child who already has a seat moves them. A helper has to be freed first.
+- Every pupil who ties with the third lowest gain is marked as having gained least, but only three
+  count toward the score.
+- The header shows what the score will be tonight, if today's circles would change it.
+- Going back a day costs nothing, and works from the report too. Nothing in a term is left to chance.
+- Nothing is saved, so `q` asks before it ends a term that has begun. Ctrl-C doesn't ask.
