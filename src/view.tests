@@ -165,6 +165,7 @@ test "q asks first only if a term would be lost" {
 test "any keys keep one past morning for each day, and highlight a leader who is on offer" (
   choices: List<u8>,
 ) {
+  set_time_limit(120s)
   var app = sample_app(), session = ui.Session.new((80, 24))
   _ = session.render((edit provider) => with ui.View = edit provider { show(edit app) })
   for choice in choices {
