@@ -1,5 +1,4 @@
 // The twelve pupils, and how a class is dealt from its number.
-import arrays
 import random
 import ./knowledge { Knowledge }
 import ./skills { Skill }
@@ -25,9 +24,9 @@ pub data Pupil {
   market_day: Int,
 }
 
-pub type Class = [Pupil; class_size]
+pub type Class = List<Pupil> where it.size == class_size
 
-pub const register: [PupilId; class_size] = arrays.filled_by(id => id)
+pub const register: [PupilId; class_size] = [0, 1, 2, 3, 4, 5, 6, 7, 8, 9, 10, 11]
 
 const ages: [Int; class_size] = [12, 12, 11, 10, 10, 9, 9, 8, 7, 7, 6, 6]
 
@@ -62,7 +61,7 @@ pub fn deal(number: Int) -> Class {
   chosen_names = rng.sample(names, class_size)
   languages = rng.sample(home_languages, class_size)
   market_turns = rng.sample(register, class_size)
-  arrays.filled_by(id => Pupil {
+  register.map(id => Pupil {
     name: chosen_names[id],
     age: ages[id],
     languages: languages[id],

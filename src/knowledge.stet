@@ -1,5 +1,4 @@
 // What one child knows, and how a day changes that.
-import arrays
 import ./skills { Skill, builds_on, skill_count }
 
 // A skill that isn't permanent is forgotten after this many days in a row without use.
@@ -60,9 +59,12 @@ pub fn Knowledge.after(self, activity: Activity) -> Knowledge {
     result.mastery(skill) == overnight(@mastery(skill), skill, activity)
   }
 
-  Knowledge {
-    masteries: arrays.map(Skill.all, skill => overnight(@mastery(skill), skill, activity)),
+  var masteries = copy @masteries
+  for skill in Skill.all {
+    masteries[Int(skill)] = overnight(@mastery(skill), skill, activity)
   }
+
+  Knowledge { masteries }
 }
 
 fn overnight(mastery: Mastery, skill: Skill, activity: Activity) -> Mastery {

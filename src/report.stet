@@ -40,8 +40,10 @@ fn draw_pupil(edit frame: Frame, app: App, pupil: PupilId, gained: score.Gains) 
   row = first_pupil_row + pupil
   frame.put(1, row, child.name.pad_end(8), ink.plain)
   for skill in Skill.all {
-    (symbol, style) =
-      change_symbol(app.term.known_at_start[pupil].mastery(skill), child.knowledge.mastery(skill))
+    (symbol, style) = change_symbol(
+      app.term.pupils_at_start[pupil].knowledge.mastery(skill),
+      child.knowledge.mastery(skill),
+    )
     frame.append(" {symbol}  ", style)
   }
 

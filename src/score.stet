@@ -1,5 +1,4 @@
 // How far each pupil has come, and the score that follows from that.
-import arrays
 import ./class { PupilId, class_size, register }
 import ./knowledge { Knowledge, Mastery }
 import ./skills { Skill }
@@ -17,10 +16,13 @@ table worth(mastery: Mastery) -> Int {
 pub fn points(known: Knowledge) -> Int { Skill.all.sum(skill => worth(known.mastery(skill))) }
 
 pub fn gains(term: Term) -> Gains {
-  arrays.map(
-    register,
-    pupil => points(term.pupils[pupil].knowledge) - points(term.known_at_start[pupil]),
-  )
+  var gained = [0; class_size]
+  for pupil in register {
+    gained[pupil] =
+      points(term.pupils[pupil].knowledge) - points(term.pupils_at_start[pupil].knowledge)
+  }
+
+  gained
 }
 
 // Returns the three pupils who gained least, lowest first. A tie goes by the register.

@@ -1,6 +1,5 @@
 // A substitute teacher, who can finish a morning's plan and who sets the score to beat. They favor
 // whoever is behind, but never look past tonight, so a player who plans ahead can do better.
-import arrays
 import ./class { Class, PupilId, class_size, register }
 import ./knowledge { Activity }
 import ./score
@@ -10,13 +9,13 @@ import ./term { Lesson, Term, everyone }
 data Proposal { lesson: Lesson, learners: List<PupilId>, value: Int }
 
 // How much a point matters for each pupil.
-type Urgency = [Int; class_size]
+type Urgency = List<Int>
 
 // Finds circles for the children who are alone, and leaves everyone else where they are.
 pub fn seat_the_rest(edit term: Term) {
   gained = score.gains(term)
   best_gain = gained.max() else panic("a class isn't empty")
-  urgency = arrays.map(gained, gain => 1 + best_gain - gain)
+  urgency = gained.map(gain => 1 + best_gain - gain)
   lessons = everyone.flat_map(leader => Skill.all.map(skill => Lesson { leader, skill }))
   loop {
     proposals = lessons.filter_map(lesson => propose(term, lesson, urgency))
@@ -32,7 +31,7 @@ fn propose(term: Term, lesson: Lesson, urgency: Urgency) -> Proposal? {
   able = register.filter(pupil => term.seats[pupil] is none and term.refusal(pupil, lesson) is none)
   if able.is_empty() { return none }
 
-  values = arrays.map(register, pupil => if able.has(pupil) {
+  values = register.map(pupil => if able.has(pupil) {
     urgency[pupil] * benefit(term, pupil, :learning(lesson.skill))
   } else {
     0

@@ -1,6 +1,5 @@
 // A term in progress: the class, the day and this morning's circles. Every rule about who may learn
 // from whom is here, and the other modules can change a term only through these methods.
-import arrays
 import ./class { Class, Language, Pupil, PupilId, class_size, register }
 import ./knowledge { Activity, Knowledge, days_to_forget, strength }
 import ./skills { Skill, builds_on }
@@ -37,7 +36,7 @@ pub type Refusal =
 
 pub type Term {
   pub readonly pupils: Class,
-  pub readonly known_at_start: [Knowledge; class_size],
+  pub readonly pupils_at_start: Class,
   pub readonly day: Day = 1,
   // Each child's lesson for today. A helper has none, and nor has a child who's left alone.
   pub readonly seats: [Lesson?; class_size] = [none; class_size],
@@ -98,9 +97,7 @@ pub fn Leader.room(self, pupils: Class) -> Int {
   }
 }
 
-pub fn Term.new(take pupils: Class) -> Term {
-  Term { known_at_start: arrays.map(pupils, pupil => pupil.knowledge), pupils }
-}
+pub fn Term.new(take pupils: Class) -> Term { Term { pupils_at_start: pupils, pupils } }
 
 pub fn Term.is_over(self) -> Bool { @day > term_days }
 
@@ -197,7 +194,7 @@ pub fn Term.teach(edit self) {
   require not @is_over()
 
   claim never panics
-  claim @known_at_start == old @known_at_start
+  claim @pupils_at_start == old @pupils_at_start
   claim @day == old @day + 1 and every seat in @seats { seat is none }
 
   // Only knowledge changes, so the absences stay as they were announced.
@@ -244,9 +241,12 @@ pub fn Term.teach(edit self) {
     }
   }
 
-  pupils: Class =
-    arrays.filled_by(pupil => Pupil { ..@pupils[pupil], knowledge: @knowledge_tomorrow(pupil) })
-  self = Term { pupils, known_at_start: @known_at_start, day: @day + 1 }
+  pupils: Class = List.filled_by(class_size, pupil => Pupil {
+    ..@pupils[pupil],
+    knowledge: @knowledge_tomorrow(pupil),
+  })
+
+  self = Term { pupils, pupils_at_start: @pupils_at_start, day: @day + 1 }
 }
 
 spec fn explains(term: Term, helper: PupilId, skill: Skill) -> Bool {
