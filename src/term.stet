@@ -66,6 +66,25 @@ pub type Term {
     @seats.count(seat => seat == lesson) <= lesson.leader.room(@pupils)
   }
 
+  // Gains are measured from the class as it was on the first morning.
+  claim if @day == 1 { @pupils == @pupils_at_start }
+  claim every method { @pupils_at_start == old @pupils_at_start }
+
+  // Only knowledge has changed since then, so each absence is the one that was announced.
+  claim every pupil in 0..class_size {
+    @pupils[pupil] == Pupil { ..@pupils_at_start[pupil], knowledge: @pupils[pupil].knowledge }
+  }
+
+  // Arranging circles teaches nobody, and takes no time.
+  claim every method except [teach] { is_same_morning(self, old self) }
+
+// Whether these differ in nothing but who sits where.
+pub spec fn is_same_morning(one: Term, other: Term) -> Bool {
+  one.day == other.day
+    and one.pupils == other.pupils
+    and one.pupils_at_start == other.pupils_at_start
+}
+
 // This is the spec's rule in its own words. Keep it apart from `refusal`, which it checks.
 spec fn is_teachable(pupils: Class, day: Day, learner: PupilId, lesson: Lesson) -> Bool {
   child = pupils[learner]
@@ -97,7 +116,12 @@ pub fn Leader.room(self, pupils: Class) -> Int {
   }
 }
 
-pub fn Term.new(take pupils: Class) -> Term { Term { pupils_at_start: pupils, pupils } }
+pub fn Term.new(take pupils: Class) -> Term {
+  claim result.day == 1 and result.pupils == old pupils
+  claim every seat in result.seats { seat is none }
+
+  Term { pupils_at_start: pupils, pupils }
+}
 
 pub fn Term.is_over(self) -> Bool { @day > term_days }
 
@@ -175,8 +199,19 @@ pub fn Term.seat(edit self, learner: PupilId, lesson: Lesson) {
 
 // Takes a child out of their circle. If they lead it, it breaks up.
 pub fn Term.unseat(edit self, pupil: PupilId) {
+  // The child and their own learners lose their seats, and nobody else does.
+  claim every other, seat in old @seats {
+    if other == pupil or seat?.leader == :helper(pupil) {
+      @seats[other] is none
+    } else {
+      @seats[other] == seat
+    }
+  }
+
   @seats[pupil] = none
-  for learner in @learners(:helper(pupil)) { @seats[learner] = none }
+  for edit seat in @seats {
+    if seat?.leader == :helper(pupil) { seat = none }
+  }
 }
 
 pub fn Term.activity(self, pupil: PupilId) -> Activity {
