@@ -63,7 +63,7 @@ pub type Term {
 
   // No circle is over its size.
   claim every lesson: Lesson {
-    @seats.count(seat => seat == lesson) <= lesson.leader.room(@pupils)
+    @seats.count(seat => seat == lesson) <= circle_size(@pupils, lesson.leader)
   }
 
   // Gains are measured from the class as it was on the first morning.
@@ -103,9 +103,31 @@ spec fn is_teachable(pupils: Class, day: Day, learner: PupilId, lesson: Lesson) 
   child.market_day != day and is_ready and is_understood
 }
 
-spec fn is_free(term: Term, person: Leader) -> Bool {
-  is_learning = person is :helper(pupil) and term.seats[pupil] is not none
-  not is_learning and every seat in term.seats { seat?.leader != person }
+// Whether this child may take a seat in this lesson, in a new circle or in one that's already open.
+// Keep it apart from `refusal` too.
+pub spec fn is_open_to(term: Term, learner: PupilId, lesson: Lesson) -> Bool {
+  others = term.seats.with_item_at(learner, none)
+  has_more_to_gain = term.pupils[learner].knowledge.mastery(lesson.skill) is not :permanent
+  is_helping = any seat in term.seats { seat?.leader == :helper(learner) }
+  is_leader_learning = lesson.leader is :helper(helper) and term.seats[helper] is not none
+  is_on_topic = every seat in others { seat?.leader != lesson.leader or seat == lesson }
+  has_room = others.count(seat => seat == lesson) < circle_size(term.pupils, lesson.leader)
+
+  is_teachable(term.pupils, term.day, learner, lesson)
+    and has_more_to_gain
+    and not is_helping
+    and not is_leader_learning
+    and is_on_topic
+    and has_room
+}
+
+// These are README.md's numbers, written out so that they check `Leader.room` and its constants.
+pub spec fn circle_size(pupils: Class, leader: Leader) -> Int {
+  match leader {
+    :teacher => 4
+    :helper(helper) if pupils[helper].age < 9 => 1
+    :helper(_) => 2
+  }
 }
 
 // Returns how many learners this leader's circle holds.
@@ -164,6 +186,8 @@ pub fn Term.learner_refusal(self, learner: PupilId, skill: Skill) -> Refusal? {
 // Returns why this child can't have this lesson. They'd leave their present seat for it, so that
 // seat is never in the way.
 pub fn Term.refusal(self, learner: PupilId, lesson: Lesson) -> Refusal? {
+  claim (result is none) == is_open_to(self, learner, lesson)
+
   if @learner_refusal(learner, lesson.skill) is some(reason) { return reason }
   if @shared_language(learner, lesson.leader) is none { return :no_shared_language }
   if lesson.leader is :helper(helper) {
@@ -184,14 +208,8 @@ pub fn Term.seat(edit self, learner: PupilId, lesson: Lesson) {
   claim if succeeds { @seats[learner] == lesson } else { self == old self }
   claim every other in 0..class_size { other == learner or @seats[other] == (old @seats)[other] }
 
-  // A free child and a free leader are never refused a lesson that the spec allows, unless the
-  // child has nothing left to gain from it.
-  claim if is_teachable(@pupils, @day, learner, lesson)
-      and @pupils[learner].knowledge.mastery(lesson.skill) is not :permanent
-      and is_free(old self, :helper(learner))
-      and is_free(old self, lesson.leader) {
-    succeeds
-  }
+  // A child gets any seat that's open to them, and no other.
+  claim succeeds == is_open_to(old self, learner, lesson)
 
   if @refusal(learner, lesson) is some(reason) { fail reason }
   @seats[learner] = lesson

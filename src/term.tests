@@ -40,6 +40,16 @@ test "the teacher takes four, a helper of nine takes two, and one of eight takes
   expect term.refusal(beginners[0], lesson) is none
 }
 
+test "a seated child can move to an open circle, which frees their old place" {
+  var term = Term.new(sample_class())
+  term.seat(beginners[0], from_helper(rosa, :letters))
+  term.seat(beginners[1], from_helper(tupaq, :letters))
+  term.seat(beginners[1], from_helper(rosa, :letters))
+  term.seat(beginners[2], from_helper(tupaq, :letters))
+  expect term.learners(:helper(rosa)) == beginners[..2]
+  expect term.learners(:helper(tupaq)) == [beginners[2]]
+}
+
 test "nobody helps and learns on the same day" {
   var term = Term.new(sample_class())
   term.seat(beginners[0], from_helper(rosa, :letters))
