@@ -9,6 +9,9 @@ pub const market_days = [3, 7, 11]
 // A pupil's place in the register, which runs from the eldest to the youngest.
 pub type PupilId = Int where 0 <= it < class_size
 
+// A child can be away only on a day that the header and the notice announce.
+pub type MarketDay = Int where market_days.has(it)
+
 pub table Language | title: Str | initial: Str {
   quechua          | "Quechua"  | "Q"
   aymara           | "Aymara"   | "A"
@@ -21,7 +24,7 @@ pub data Pupil {
   languages: List<Language>,
   knowledge: Knowledge,
   // The day of the term that this child misses.
-  market_day: Int,
+  market_day: MarketDay,
 }
 
 pub type Class = List<Pupil> where it.size == class_size
@@ -66,8 +69,15 @@ pub fn deal(number: Int) -> Class {
     age: ages[id],
     languages: languages[id],
     knowledge: earlier_schooling(ages[id], edit rng),
-    market_day: market_days[market_turns[id] % market_days.size],
+    market_day: market_for(market_turns[id]),
   })
+}
+
+// The children take turns, so each market gets as many as the others.
+fn market_for(turn: PupilId) -> MarketDay {
+  claim never panics
+
+  market_days[turn % market_days.size]
 }
 
 table skills_at_age(age: Int) -> Int {

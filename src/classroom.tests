@@ -19,7 +19,7 @@ pub fn sample_class() -> Class {
     age: 6,
     languages: [:quechua],
     knowledge: Knowledge.new(),
-    market_day: 3,
+    market_day: 7,
   }
 
   letters = Knowledge.new().after(:learning(:letters))
@@ -28,7 +28,7 @@ pub fn sample_class() -> Class {
     Pupil { ..beginner, name: "Tupaq", age: 8, knowledge: letters.after(:explaining(:letters)) },
     Pupil { ..beginner, name: "Nina", languages: [:aymara, :spanish] },
     Pupil { ..beginner, name: "Wara", languages: [:aymara] },
-    Pupil { ..beginner, name: "Inti", knowledge: letters, market_day: 1 },
+    Pupil { ..beginner, name: "Inti", knowledge: letters, market_day: 3 },
     beginner,
     beginner,
     beginner,

@@ -44,12 +44,8 @@ fn draw_header(edit frame: Frame, term: Term) {
   frame.put(1, 0, "One Teacher, Twelve Pupils", ink.gold)
   frame.put(31, 0, "Day {term.day} of {term_days}".pad_end(14), ink.strong)
   for day in 1..=term_days {
-    has_begun = day <= term.day
-    if market_days.has(day) {
-      frame.append(if has_begun { "▲" } else { "△" }, ink.market)
-    } else {
-      frame.append(if has_begun { "●" } else { "·" }, ink.plain)
-    }
+    (mark, style) = day_mark(term, day)
+    frame.append(mark, style)
   }
 
   var tomorrow = copy term
@@ -58,6 +54,20 @@ fn draw_header(edit frame: Frame, term: Term) {
   frame.put(circles_column, 0, "Score {now}", ink.strong)
   if tonight != now {
     frame.append(" → {tonight}", if tonight > now { ink.good } else { ink.bad })
+  }
+}
+
+fn day_mark(term: Term, day: Int) -> (Str, Style) {
+  // Any day on which a child is away is marked as a market.
+  claim every child in term.pupils {
+    if child.market_day == day { result.0 is "▲" | "△" }
+  }
+
+  has_begun = day <= term.day
+  if market_days.has(day) {
+    (if has_begun { "▲" } else { "△" }, ink.market)
+  } else {
+    (if has_begun { "●" } else { "·" }, ink.plain)
   }
 }
 

@@ -21,6 +21,20 @@ pub fn since(yesterday: Term, today: Term) -> Text {
 }
 
 pub fn next_market(term: Term) -> Text {
+  // On the day of any child's absence, and on the day before, it names just those who go.
+  claim every child in term.pupils {
+    if child.market_day == term.day {
+      result == "Away at the market today: {names_away(term, child.market_day)}."
+    } else if child.market_day == term.day + 1 {
+      result == "Away at the market tomorrow: {names_away(term, child.market_day)}."
+    }
+  }
+
+  // It says that the markets are over only when no absence is left.
+  claim if result == "No more markets this term." {
+    every child in term.pupils { child.market_day < term.day }
+  }
+
   day = market_days.first_where(day => day >= term.day) else return "No more markets this term."
   names = term.pupils.filter(child => child.market_day == day).map(child => child.name)
   when = match day - term.day {
@@ -30,4 +44,8 @@ pub fn next_market(term: Term) -> Text {
   }
 
   "Away at the market {when}: {names.join(", ")}."
+}
+
+fn names_away(term: Term, day: Int) -> Text {
+  term.pupils.filter(child => child.market_day == day).map(child => child.name).join(", ")
 }

@@ -1,6 +1,6 @@
 // A term in progress: the class, the day and this morning's circles. Every rule about who may learn
 // from whom is here, and the other modules can change a term only through these methods.
-import ./class { Class, Language, Pupil, PupilId, class_size, register }
+import ./class { Class, Language, Pupil, PupilId, class_size, market_days, register }
 import ./knowledge { Activity, Knowledge, days_to_forget, strength }
 import ./skills { Skill, builds_on }
 
@@ -13,6 +13,9 @@ pub const older_helper_age = 9
 
 // The day after the last is the day of the report.
 pub type Day = Int where 1 <= it <= term_days + 1
+
+// Every market falls within the term, and there's at least one morning's notice of it.
+claim every day in market_days { 1 < day <= term_days }
 
 pub type Leader = teacher | helper(PupilId)
 
@@ -154,7 +157,12 @@ pub fn Term.name(self, leader: Leader) -> Str {
   }
 }
 
-pub fn Term.is_away(self, pupil: PupilId) -> Bool { @pupils[pupil].market_day == @day }
+pub fn Term.is_away(self, pupil: PupilId) -> Bool {
+  claim result == (@pupils_at_start[pupil].market_day == @day)
+  claim if result { market_days.has(@day) }
+
+  @pupils[pupil].market_day == @day
+}
 
 // Returns what this leader's circle is about, or none if they have no learners.
 pub fn Term.topic(self, leader: Leader) -> Skill? {

@@ -15,6 +15,7 @@ test "a lesson needs a shared language, a leader who knows it, and its prerequis
 
 test "a child at the market neither learns nor explains" {
   var term = Term.new(sample_class())
+  while term.day < 3 { term.teach() }
   expect term.seat(inti, from_teacher(:reading)) fails :learner_away
   expect term.seat(beginners[0], from_helper(inti, :letters)) fails :helper_away
 }
@@ -85,6 +86,10 @@ test "what one child is taught today reaches another language tomorrow" {
 
 test "skills fade at the market, and the child is back the next day" {
   var term = Term.new(sample_class())
+  term.teach()
+  term.seat(inti, from_teacher(:letters))
+  term.teach()
+  expect term.is_away(inti)
   term.teach()
   expect term.pupils[inti].knowledge.mastery(:letters) == :fading(2)
   expect term.refusal(inti, from_teacher(:reading)) is none

@@ -27,9 +27,9 @@ fn screen_after(keys: Str) -> Text {
 test "the register shows each child's age, languages, market day, skills and gain" {
   screen = screen_after("")
   expect screen.contains("Day 1 of 12") and screen.contains("Score 0")
-  expect screen.contains("▸Rosa 9 Q 3 3 ○ · ○ · · · · · 0◂")
-  expect screen.contains("Tupaq 8 Q 3 ★ ○") and screen.contains("Nina 6 AS 3 ○ ·")
-  expect screen.contains("Inti 6 Q away")
+  expect screen.contains("▸Rosa 9 Q 7 3 ○ · ○ · · · · · 0◂")
+  expect screen.contains("Tupaq 8 Q 7 ★ ○") and screen.contains("Nina 6 AS 7 ○ ·")
+  expect screen.contains("Inti 6 Q 3 3") and screen_after("tt").contains("Inti 6 Q away")
 }
 
 test "every absence of the term is on the screen on the first morning" (number: Int) {
@@ -55,13 +55,13 @@ test "a terminal that's too small says so" {
 }
 
 test "the panel says who can give a lesson, and why the others can't" {
-  expect screen_after("k")
+  expect screen_after("ttk")
     .contains("Learn from: [Teacher] Rosa Tupaq\nNot from: Inti (at the market)")
   expect screen_after("jjj").contains(
     "Nobody can give this lesson now.\nNot from: Teacher, Rosa, Tupaq, Inti (no shared language)"
   )
   expect screen_after("hh").contains("Rosa · Maps · needs Reading, Counting, Sums")
-  expect screen_after("jjjj").contains("Inti is at the market.")
+  expect screen_after("ttjjjj").contains("Inti is at the market.")
 }
 
 test "Enter or Space nests a learner under the leader that Tab chose" {
@@ -69,7 +69,7 @@ test "Enter or Space nests a learner under the leader that Tab chose" {
   screen = screen_after("jj{seat}kkk\t{seat}")
   circles = screen.lines()[3..8].map(line => line.cut_text("│ ").1 else "")
   expect circles == ["Teacher: Letters", "└ Nina", "Rosa: Letters", "└ Kusi", "Tupaq: alone"]
-  expect screen.contains("Rosa 9 Q 3 <3>") and screen.contains("Nina 6 AS 3 (○)")
+  expect screen.contains("Rosa 9 Q 7 <3>") and screen.contains("Nina 6 AS 7 (○)")
 }
 
 test "a circle that's already open is offered first, until it's full" {
@@ -78,7 +78,7 @@ test "a circle that's already open is offered first, until it's full" {
 }
 
 test "Tab wraps around, and moving the cursor forgets it" {
-  expect screen_after(each("k\t\t\t", "k\tkj")) == screen_after("k")
+  expect screen_after(each("k\t\t\t\t", "k\tkj")) == screen_after("k")
 }
 
 test "x takes a lesson back, and a lesson that nobody can give changes nothing" {
@@ -90,15 +90,16 @@ test "x takes a lesson back, and a lesson that nobody can give changes nothing" 
 test "t teaches the day, and the next morning tells what came of it" {
   screen = screen_after("jj\rkkk\t\rt")
   expect screen.contains("Day 2 of 12") and screen.contains("Teacher: free")
-  expect screen.contains("Rosa 9 Q 3 ★") and screen.contains("Nina 6 AS 3 3 ○")
+  expect screen.contains("Rosa 9 Q 7 ★") and screen.contains("Nina 6 AS 7 3 ○")
   expect screen.contains("Yesterday: 2 skills learned, 1 made permanent, 0 forgotten.")
   expect screen_after("ttt").contains("Yesterday: 0 skills learned, 0 made permanent, 2 forgotten.")
 }
 
 test "a skill that will be lost tonight is flagged until a lesson saves it" {
-  expect screen_after("tt").contains("Inti 6 Q !1!")
+  expect screen_after("tt").contains("Rosa 9 Q 7 !1!")
+  expect screen_after("tt").contains("Inti 6 Q away !1!")
   expect screen_after("tt").contains("Score 0 → -2")
-  expect screen_after("ttjjjjl\r").contains("Inti 6 Q 1 (○)")
+  expect screen_after("ttl\r").contains("Rosa 9 Q 7 1 (○)")
 }
 
 test "the next market is announced each morning" {
@@ -108,6 +109,31 @@ test "the next market is announced each morning" {
   expect press(edit app, "tt").text().contains("Away at the market tomorrow: {names}.")
   expect press(edit app, "t").text().contains("Away at the market today: {names}.")
   expect press(edit app, "ttttt").text().contains("No more markets this term.")
+}
+
+test "each morning, the header, the register, the circles and the notice agree on who's away" {
+  var app = App.new(each(1, 2, 3))
+  announced = copy app.term.pupils
+  for day in 1..=12 {
+    screen = press(edit app, if day == 1 { "" } else { "st" }).text()
+    lines = screen.lines()
+    marks = "●●▲●●●▲●●●▲●".char_list()[..day] + "··△···△···△·".char_list()[day..]
+    expect lines[0].char_list()[45..57] == marks
+    for pupil, child in announced {
+      days_off = child.market_day - day
+      absence = if days_off == 0 {
+        "away"
+      } else if days_off > 0 {
+        "{child.market_day}"
+      } else {
+        ""
+      }
+
+      expect lines[3 + pupil].char_list()[15..19] == absence.pad_start(4).char_list()
+      expect screen.contains("{child.name}: at market") == (days_off == 0)
+      expect lines[22].contains(child.name) == (0 <= days_off < 4)
+    }
+  }
 }
 
 test "u goes back to yesterday's circles, but not before the first day" {
