@@ -50,7 +50,7 @@ fn draw_header(edit frame: Frame, term: Term) {
 
   var tomorrow = copy term
   tomorrow.teach()
-  (now, tonight) = (score.total(score.gains(term)), score.total(score.gains(tomorrow)))
+  (now, tonight) = (score.of(term), score.of(tomorrow))
   frame.put(circles_column, 0, "Score {now}", ink.strong)
   if tonight != now {
     frame.append(" → {tonight}", if tonight > now { ink.good } else { ink.bad })

@@ -66,10 +66,11 @@ table change_symbol(at_start: Mastery, at_end: Mastery) -> (Str, Style) {
 }
 
 fn draw_summary(edit frame: Frame, app: App, gained: score.Gains) {
+  final_score = score.of(app.term)
   parts = score.furthest_behind(gained)
     .map(pupil => "{app.term.pupils[pupil].name} {ink.signed(gained[pupil])}")
   frame.put(0, summary_row - 1, "─".repeat(ink.columns), ink.faint)
-  frame.put(1, summary_row, "Score {score.total(gained)}", ink.gold)
+  frame.put(1, summary_row, "Score {final_score}", ink.gold)
   frame.append(", from the three who gained least: {parts.join(", ")}.", ink.plain)
   frame.put(
     1,
@@ -77,7 +78,7 @@ fn draw_summary(edit frame: Frame, app: App, gained: score.Gains) {
     "A substitute teacher scores {app.score_to_beat} with this class.",
     ink.plain,
   )
-  frame.put(1, summary_row + 3, verdict(score.total(gained) - app.score_to_beat), ink.strong)
+  frame.put(1, summary_row + 3, verdict(final_score - app.score_to_beat), ink.strong)
 }
 
 // `lead` is how far the player's score is above the substitute's.

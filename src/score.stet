@@ -1,11 +1,12 @@
 // How far each pupil has come, and the score that follows from that.
 import ./class { PupilId, class_size, register }
 import ./knowledge { Knowledge, Mastery }
-import ./skills { Skill }
+import ./skills { Skill, skill_count }
 import ./term { Term }
 
 // The points that each pupil has won since the first morning. Forgetting can make them negative.
-pub type Gains = [Int; class_size]
+pub type Gains = [Gain; class_size]
+pub type Gain = Int where -2 * skill_count <= it <= 2 * skill_count
 
 table worth(mastery: Mastery) -> Int {
   :unknown   => 0
@@ -13,10 +14,62 @@ table worth(mastery: Mastery) -> Int {
   :permanent => 2
 }
 
-pub fn points(known: Knowledge) -> Int { Skill.all.sum(skill => worth(known.mastery(skill))) }
+pub fn points(known: Knowledge) -> Int {
+  claim result == skills_known(known) + skills_permanent(known)
+
+  Skill.all.sum(skill => worth(known.mastery(skill)))
+}
+
+// A pupil gains a point for each skill more than they knew on the first morning, and another for
+// each more that's permanent. Keep this apart from `worth` and `gains`, which it checks.
+spec fn progress(term: Term, pupil: PupilId) -> Int {
+  at_start = term.pupils_at_start[pupil].knowledge
+  now = term.pupils[pupil].knowledge
+  skills_known(now) - skills_known(at_start) + skills_permanent(now) - skills_permanent(at_start)
+}
+
+spec fn skills_known(known: Knowledge) -> Int {
+  Skill.all.count(skill => known.mastery(skill) is not :unknown)
+}
+
+spec fn skills_permanent(known: Knowledge) -> Int {
+  Skill.all.count(skill => known.mastery(skill) is :permanent)
+}
+
+// Returns the score as it stands this morning.
+pub fn of(term: Term) -> Int {
+  claim never panics
+
+  // It's the progress of some three pupils, and no three have made less.
+  claim any a in 0..class_size {
+    any b in 0..class_size {
+      any c in 0..class_size {
+        are_distinct(a, b, c)
+          and result == progress(term, a) + progress(term, b) + progress(term, c)
+      }
+    }
+  }
+
+  claim every a in 0..class_size {
+    every b in 0..class_size {
+      every c in 0..class_size {
+        if are_distinct(a, b, c) {
+          result <= progress(term, a) + progress(term, b) + progress(term, c)
+        }
+      }
+    }
+  }
+
+  // The player gets no credit for what the children came with.
+  claim if term.day == 1 { result == 0 }
+
+  total(gains(term))
+}
 
 pub fn gains(term: Term) -> Gains {
-  var gained = [0; class_size]
+  claim every pupil in 0..class_size { result[pupil] == progress(term, pupil) }
+
+  var gained: Gains = [0; class_size]
   for pupil in register {
     gained[pupil] =
       points(term.pupils[pupil].knowledge) - points(term.pupils_at_start[pupil].knowledge)
@@ -27,6 +80,10 @@ pub fn gains(term: Term) -> Gains {
 
 // Returns the three pupils who gained least, lowest first. A tie goes by the register.
 pub fn furthest_behind(gained: Gains) -> [PupilId; 3] {
+  claim are_distinct(result[0], result[1], result[2])
+  claim gained[result[0]] <= gained[result[1]] <= gained[result[2]]
+  claim every pupil in 0..class_size { result.has(pupil) or gained[result[2]] <= gained[pupil] }
+
   first = lowest_except(gained, [])
   second = lowest_except(gained, [first])
   [first, second, lowest_except(gained, [first, second])]
@@ -34,6 +91,15 @@ pub fn furthest_behind(gained: Gains) -> [PupilId; 3] {
 
 // Whether this pupil is one of those three, or ties with one.
 pub fn is_behind(gained: Gains, pupil: PupilId) -> Bool {
+  // A pupil is left out only if three others gained less.
+  claim result != any a in 0..class_size {
+    any b in 0..class_size {
+      any c in 0..class_size {
+        are_distinct(a, b, c) and max(gained[a], max(gained[b], gained[c])) < gained[pupil]
+      }
+    }
+  }
+
   gained[pupil] <= gained[furthest_behind(gained)[2]]
 }
 
@@ -45,7 +111,9 @@ fn lowest_except(gained: Gains, taken: [PupilId]) -> PupilId {
     else panic("the class is larger than three")
 }
 
-pub fn total(gained: Gains) -> Int {
+fn total(gained: Gains) -> Int {
+  claim never panics
+
   // The score is what some three pupils gained, and no three gained less.
   claim any a in 0..class_size {
     any b in 0..class_size {
@@ -73,4 +141,20 @@ pub proof fn progress_never_costs(less: Gains, more: Gains) {
   require every pupil in 0..class_size { less[pupil] <= more[pupil] }
 
   claim total(less) <= total(more)
+}
+
+// Any point that's lost by one of those who gained least costs the player.
+pub proof fn neglect_costs(less: Gains, more: Gains, neglected: PupilId) {
+  require every pupil in 0..class_size { less[pupil] <= more[pupil] }
+
+  claim if less[neglected] < more[neglected] and is_behind(more, neglected) {
+    total(less) < total(more)
+  }
+}
+
+// However far the others go, they can't make up for the three who gained least.
+pub proof fn others_cannot_make_up(less: Gains, more: Gains) {
+  claim if every pupil in furthest_behind(less) { more[pupil] == less[pupil] } {
+    total(more) <= total(less)
+  }
 }

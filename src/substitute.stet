@@ -63,4 +63,4 @@ fn whole_term(pupils: Class) -> Term {
   term
 }
 
-pub fn score_with(pupils: Class) -> Int { score.total(score.gains(whole_term(pupils))) }
+pub fn score_with(pupils: Class) -> Int { score.of(whole_term(pupils)) }
