@@ -4,7 +4,7 @@ import ./class { Class, PupilId, class_size, register }
 import ./knowledge { Activity }
 import ./score
 import ./skills { Skill }
-import ./term { Lesson, Term, everyone }
+import ./term { Leader, Lesson, Term, circle_size, everyone, is_open_to, is_same_morning }
 
 data Proposal { lesson: Lesson, learners: List<PupilId>, value: Int }
 
@@ -13,21 +13,100 @@ type Urgency = List<Int>
 
 // Finds circles for the children who are alone, and leaves everyone else where they are.
 pub fn seat_the_rest(edit term: Term) {
+  claim terminates
+  claim is_same_morning(term, old term)
+  claim keeps_seats(old term, term)
+  claim leaves_nobody_out(term)
+
   gained = score.gains(term)
   best_gain = gained.max() else panic("a class isn't empty")
   urgency = gained.map(gain => 1 + best_gain - gain)
   lessons = everyone.flat_map(leader => Skill.all.map(skill => Lesson { leader, skill }))
+  prove every leader: Leader { everyone.has(leader) }
+  prove every lesson: Lesson { lessons.has(lesson) }
   loop {
+    invariant is_same_morning(term, old term) and keeps_seats(old term, term)
+    decreases unseated(term)
+
     proposals = lessons.filter_map(lesson => propose(term, lesson, urgency))
-    best = proposals.max_by(proposal => proposal.value) else return
-    for learner in best.learners {
-      term.seat(learner, best.lesson) catch _ { panic("a proposal fits its circle") }
+    prove every lesson in lessons {
+      if has_takers(term, lesson) { not proposals.is_empty() }
     }
+
+    best = proposals.max_by(proposal => proposal.value) else return
+    seat_all(edit term, best)
   }
+}
+
+// Every learner has the same leader and topic as before, so every helper still has their circle.
+pub spec fn keeps_seats(before: Term, after: Term) -> Bool {
+  every pupil in 0..class_size {
+    before.seats[pupil] is none or after.seats[pupil] == before.seats[pupil]
+  }
+}
+
+// A child goes without a lesson only if none is open to them.
+pub spec fn leaves_nobody_out(term: Term) -> Bool {
+  every lesson: Lesson { not has_takers(term, lesson) }
+}
+
+spec fn has_takers(term: Term, lesson: Lesson) -> Bool {
+  any pupil in 0..class_size {
+    term.seats[pupil] is none and is_open_to(term, pupil, lesson)
+  }
+}
+
+// Whether all of the proposal's learners can be seated, one after another.
+spec fn fits(term: Term, proposal: Proposal) -> Bool {
+  Proposal { lesson, learners, .. } = proposal
+  1 <= learners.size <= free_places(term, lesson)
+    and learners.all_distinct(pupil => pupil)
+    and every pupil in learners {
+      term.seats[pupil] is none and is_open_to(term, pupil, lesson)
+    }
+}
+
+fn seat_all(edit term: Term, proposal: Proposal) {
+  proved require fits(term, proposal)
+
+  claim never panics
+  claim is_same_morning(term, old term) and keeps_seats(old term, term)
+  claim unseated(term) < unseated(old term)
+
+  Proposal { lesson, learners, .. } = proposal
+  for at, learner in learners {
+    invariant is_same_morning(term, old term)
+    invariant every pupil in 0..class_size {
+      if learners[..at].has(pupil) {
+        term.seats[pupil] == lesson
+      } else {
+        term.seats[pupil] == (old term).seats[pupil]
+      }
+    }
+
+    invariant free_places(term, lesson) == free_places(old term, lesson) - at
+    invariant unseated(term) == unseated(old term) - at
+
+    spec before = term.seats
+    prove before[learner] is none
+    prove before.with_item_at(learner, none) == before
+    prove is_open_to(term, learner, lesson)
+    term.seat(learner, lesson) catch _ { panic("a proposal fits its circle") }
+    prove term.seats == before.with_item_at(learner, lesson)
+  }
+}
+
+spec fn unseated(term: Term) -> Int { term.seats.count(seat => seat is none) }
+
+spec fn free_places(term: Term, lesson: Lesson) -> Int {
+  circle_size(term.pupils, lesson.leader) - term.seats.count(seat => seat == lesson)
 }
 
 // Fills the lesson's free places with the idle children who need it most.
 fn propose(term: Term, lesson: Lesson, urgency: Urgency) -> Proposal? {
+  claim (result is not none) == has_takers(term, lesson)
+  claim if result is some(proposal) { fits(term, proposal) }
+
   able = register.filter(pupil => term.seats[pupil] is none and term.refusal(pupil, lesson) is none)
   if able.is_empty() { return none }
 
@@ -37,8 +116,13 @@ fn propose(term: Term, lesson: Lesson, urgency: Urgency) -> Proposal? {
     0
   })
 
+  prove term.seats.with_item_at(able[0], none) == term.seats
+  prove free_places(term, lesson) >= 1
+  prove register.all_distinct(pupil => pupil)
+  prove able.all_distinct(pupil => pupil)
   var learners = able.sorted_by(pupil => -values[pupil])
-  learners.truncate(lesson.leader.room(term.pupils) - term.learners(lesson.leader).size)
+  prove learners.all_distinct(pupil => pupil)
+  learners.truncate(lesson.leader.room(term.pupils) - term.seats.count(seat => seat == lesson))
   var value = learners.sum(pupil => values[pupil])
   if lesson.leader is :helper(helper) {
     value += urgency[helper] * benefit(term, helper, :explaining(lesson.skill))

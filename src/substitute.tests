@@ -1,4 +1,4 @@
-import ./classroom { from_teacher, nina, sample_class }
+import ./classroom { beginners, from_helper, from_teacher, nina, rosa, sample_class }
 
 test "the substitute keeps the player's circles, and fills their free places" {
   var term = Term.new(sample_class())
@@ -6,6 +6,18 @@ test "the substitute keeps the player's circles, and fills their free places" {
   seat_the_rest(edit term)
   expect term.seats[nina] == from_teacher(:counting)
   expect term.learners(:teacher).size == 4
+}
+
+test "the substitute keeps a helper whom the player chose, and a second call changes nothing" {
+  var term = Term.new(sample_class())
+  term.seat(beginners[6], from_helper(rosa, :letters))
+  seat_the_rest(edit term)
+  expect term.seats[beginners[6]] == from_helper(rosa, :letters)
+  expect term.activity(rosa) == :explaining(:letters)
+
+  planned = copy term
+  seat_the_rest(edit term)
+  expect term == planned
 }
 
 test "the substitute leaves a child alone only if no lesson is open to them" (number: Int) {
