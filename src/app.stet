@@ -2,24 +2,47 @@
 import ./class { PupilId, class_size, register }
 import ./skills { Skill, skill_count }
 import ./substitute
-import ./term { Leader, Lesson, Term, everyone }
+import ./term { Leader, Lesson, Term, everyone, is_same_morning }
 
-pub data App {
-  class_number: Int,
-  score_to_beat: Int,
-  term: Term,
+pub type App {
+  pub readonly class_number: Int,
+  pub readonly score_to_beat: Int,
+  pub readonly term: Term,
   // Each earlier morning, with the circles that were taught that day.
-  past: List<Term> = [],
+  pub readonly past: List<Term> = [],
   // The cursor is on this pupil's row, in this skill's column.
-  pupil: PupilId,
-  skill: Skill,
+  pub readonly pupil: PupilId,
+  pub readonly skill: Skill,
   // Which of `leaders` is highlighted.
-  choice: Size = 0,
-  is_guide_open: Bool = false,
-  is_confirming_quit: Bool = false,
+  pub readonly choice: Size = 0,
+  pub is_guide_open: Bool = false,
+  pub is_confirming_quit: Bool = false,
+}
+  // The past has every earlier day, and teaching each one gave the morning after it.
+  claim @past.size == @term.day - 1
+  claim every later in 1..@past.size { is_morning_after(@past[later], @past[later - 1]) }
+  claim if @past.last() is some(yesterday) { is_morning_after(@term, yesterday) }
+
+  // Nothing that the player does swaps the class, or moves the score to beat.
+  claim every method {
+    @class_number == old @class_number
+      and @score_to_beat == old @score_to_beat
+      and @term.pupils_at_start == (old @term).pupils_at_start
+  }
+
+  // Only teaching and going back change the day, or what anyone knows.
+  claim every method except [teach, undo_day] {
+    @past == old @past and is_same_morning(@term, old @term)
+  }
+
+spec fn is_morning_after(today: Term, yesterday: Term) -> Bool {
+  not yesterday.is_over() and is_same_morning(today, yesterday.tomorrow())
 }
 
 pub fn App.new(class_number: Int) -> App {
+  claim result.class_number == class_number
+  claim result.term == Term.new(class.deal(class_number))
+
   pupils = class.deal(class_number)
   term = Term.new(pupils)
 
@@ -80,6 +103,10 @@ pub fn App.seat_the_rest(edit self) {
 }
 
 pub fn App.teach(edit self) {
+  proved require not @term.is_over()
+
+  claim @past == old @past + [old @term]
+
   @past.push(@term)
   @term.teach()
   @choice = 0
@@ -87,6 +114,21 @@ pub fn App.teach(edit self) {
 
 // Goes back to yesterday morning, with its circles as they were arranged.
 pub fn App.undo_day(edit self) {
+  claim if (old @term).day > 1 { @past + [@term] == old @past } else { self == old self }
+
   @term = @past.pop() else return
   @choice = 0
+}
+
+// Going back gives exactly the morning that was taught, whatever has been arranged since. `later`
+// stands for the app after any such moves, since they all leave the past alone.
+pub fn undo_reverses_teaching(morning: App, take later: App) -> Bool {
+  claim result
+
+  if morning.term.is_over() { return true }
+  var taught = copy morning
+  taught.teach()
+  if later.past != taught.past { return true }
+  later.undo_day()
+  later.term == morning.term and later.past == morning.past
 }

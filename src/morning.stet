@@ -48,9 +48,7 @@ fn draw_header(edit frame: Frame, term: Term) {
     frame.append(mark, style)
   }
 
-  var tomorrow = copy term
-  tomorrow.teach()
-  (now, tonight) = (score.of(term), score.of(tomorrow))
+  (now, tonight) = (score.of(term), score.of(term.tomorrow()))
   frame.put(circles_column, 0, "Score {now}", ink.strong)
   if tonight != now {
     frame.append(" → {tonight}", if tonight > now { ink.good } else { ink.bad })

@@ -310,6 +310,17 @@ pub fn Term.teach(edit self) {
   self = Term { pupils, pupils_at_start: @pupils_at_start, day: @day + 1 }
 }
 
+// Returns the next morning, if the circles stay as they are.
+pub fn Term.tomorrow(self) -> Term {
+  require not @is_over()
+
+  claim never panics
+
+  var next = copy self
+  next.teach()
+  next
+}
+
 spec fn explains(term: Term, helper: PupilId, skill: Skill) -> Bool {
   any seat in term.seats {
     seat is some(lesson)

@@ -57,6 +57,8 @@ fn handle_guide_keys(edit app: App) {
 }
 
 fn handle_morning_keys(edit app: App) {
+  proved require not app.term.is_over()
+
   if ui.is_pressed(:left) or is_typed('h') { app.move_cursor(-1, 0) }
   if ui.is_pressed(:right) or is_typed('l') { app.move_cursor(1, 0) }
   if ui.is_pressed(:up) or is_typed('k') { app.move_cursor(0, -1) }

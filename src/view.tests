@@ -1,16 +1,5 @@
 // A Session runs the view with no terminal.
-import ./classroom { sample_class }
-import ./term { Term }
-
-fn sample_app() -> App {
-  App {
-    class_number: 1,
-    score_to_beat: 20,
-    term: Term.new(sample_class()),
-    pupil: 0,
-    skill: :letters,
-  }
-}
+import ./app { sample_app }
 
 fn press(edit app: App, keys: Str, size: (Int, Int) = (80, 24)) -> Frame {
   var session = ui.Session.new(size)
