@@ -2,7 +2,7 @@
 import ./class { PupilId, class_size, register }
 import ./skills { Skill, skill_count }
 import ./substitute
-import ./term { Leader, Lesson, Term, everyone, is_same_morning }
+import ./term { Leader, Lesson, Term, everyone, frees_only, is_open_to, is_same_morning }
 
 pub type App {
   pub readonly class_number: Int,
@@ -34,6 +34,9 @@ pub type App {
   claim every method except [teach, undo_day] {
     @past == old @past and is_same_morning(@term, old @term)
   }
+
+  // Looking around moves nobody.
+  claim every method except [seat, unseat, seat_the_rest, teach, undo_day] { @term == old @term }
 
 spec fn is_morning_after(today: Term, yesterday: Term) -> Bool {
   not yesterday.is_over() and is_same_morning(today, yesterday.tomorrow())
@@ -74,6 +77,10 @@ pub fn App.move_cursor(edit self, columns: Int, rows: Int) {
 // Returns who could give the lesson under the cursor. The child's own circle comes first, and then
 // others that are already open, since joining one takes nobody else's day.
 pub fn App.leaders(self) -> List<Leader> {
+  claim every leader: Leader {
+    result.has(leader) == is_open_to(@term, @pupil, Lesson { leader, skill: @skill })
+  }
+
   able = everyone.filter(leader => @term.refusal(@pupil, Lesson { leader, skill: @skill }) is none)
   able.sorted_by(leader => (@term.seats[@pupil]?.leader != leader, @term.topic(leader) is none))
 }
@@ -84,6 +91,15 @@ pub fn App.choose_next_leader(edit self) {
 
 // This does nothing if nobody can give the lesson. The screen already says why.
 pub fn App.seat(edit self) {
+  claim never panics
+
+  // The child under the cursor joins the highlighted leader, and nobody else moves.
+  claim if (old self).leaders().get(old @choice) is some(leader) {
+    @term.seats == (old @term).seats.with_item_at(old @pupil, Lesson { leader, skill: old @skill })
+  } else {
+    self == old self
+  }
+
   leader = @leaders().get(@choice) else return
   @term.seat(@pupil, Lesson { leader, skill: @skill }) catch _ {
     panic("only able leaders are offered")
@@ -93,11 +109,15 @@ pub fn App.seat(edit self) {
 }
 
 pub fn App.unseat(edit self) {
+  claim frees_only(old @term, @term, old @pupil)
+
   @term.unseat(@pupil)
   @choice = 0
 }
 
 pub fn App.seat_the_rest(edit self) {
+  claim substitute.keeps_seats(old @term, @term) and substitute.leaves_nobody_out(@term)
+
   substitute.seat_the_rest(edit @term)
   @choice = 0
 }

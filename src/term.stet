@@ -225,18 +225,22 @@ pub fn Term.seat(edit self, learner: PupilId, lesson: Lesson) {
 
 // Takes a child out of their circle. If they lead it, it breaks up.
 pub fn Term.unseat(edit self, pupil: PupilId) {
-  // The child and their own learners lose their seats, and nobody else does.
-  claim every other, seat in old @seats {
-    if other == pupil or seat?.leader == :helper(pupil) {
-      @seats[other] is none
-    } else {
-      @seats[other] == seat
-    }
-  }
+  claim frees_only(old self, self, pupil)
 
   @seats[pupil] = none
   for edit seat in @seats {
     if seat?.leader == :helper(pupil) { seat = none }
+  }
+}
+
+// The child and their own learners lose their seats, and nobody else does.
+pub spec fn frees_only(before: Term, after: Term, pupil: PupilId) -> Bool {
+  every other, seat in before.seats {
+    if other == pupil or seat?.leader == :helper(pupil) {
+      after.seats[other] is none
+    } else {
+      after.seats[other] == seat
+    }
   }
 }
 

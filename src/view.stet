@@ -37,6 +37,9 @@ fn handle_quitting_keys(edit app: App) {
 }
 
 fn handle_keys(edit app: App) {
+  // No key throws away a term that's still being played.
+  claim if not (old app).term.is_over() { App.new never called }
+
   if app.is_guide_open {
     handle_guide_keys(edit app)
   } else {
