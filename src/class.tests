@@ -22,3 +22,12 @@ test "older children begin with more skills" (number: Int) {
   counts = deal(number).map(pupil => Skill.all.count(skill => pupil.knowledge.has(skill)))
   expect counts == [3, 3, 3, 2, 2, 2, 2, 1, 1, 1, 0, 0]
 }
+
+test "a child begins with one fresh skill at most, and any others are permanent" (number: Int) {
+  for child in deal(number) {
+    masteries = Skill.all.map(skill => child.knowledge.mastery(skill))
+    known = masteries.count(mastery => mastery is not :unknown)
+    expect masteries.count(mastery => mastery is :fading(3)) == min(known, 1)
+    expect masteries.count(mastery => mastery is :permanent) == max(known - 1, 0)
+  }
+}

@@ -1,5 +1,6 @@
 // A Session runs the view with no terminal.
 import ./app { sample_app }
+import ./score
 
 fn press(edit app: App, keys: Str, size: (Int, Int) = (80, 24)) -> Frame {
   var session = ui.Session.new(size)
@@ -71,7 +72,7 @@ test "Tab wraps around, and moving the cursor forgets it" {
 }
 
 test "x takes a lesson back, and a lesson that nobody can give changes nothing" {
-  expect screen_after("k\rx") == screen_after("k")
+  expect screen_after("k\r" + each("x", "\x7f")) == screen_after("k")
   expect screen_after("k\t\rjx") == screen_after("")
   expect screen_after("jjj\t\r") == screen_after("jjj")
 }
@@ -201,4 +202,70 @@ test "the panel says who is waiting for a skill that the child has" {
 test "the first Enter of a term seats a child with the teacher" (number: Int) {
   var app = App.new(number)
   expect press(edit app, "\r").text().contains("Teacher: Letters")
+}
+
+// The claims stop short of the screen, so the tests below read the rules back from what it shows.
+fn columns_of(line: Str, from: Int, to: Int) -> Text {
+  line.pad_end(80).char_list()[from..to].map(char => "{char}").join("").trim()
+}
+
+// Adds up each pupil's points from the symbols in their row of the register.
+fn points_shown(lines: [Str]) -> List<Int> {
+  lines[3..15].map(line => columns_of(line, 20, 56).char_list().sum(symbol => match symbol {
+    '★' => 2
+    '1'..='3' => 1
+    else => 0
+  }))
+}
+
+fn gain_text(gain: Int, gains: [Int]) -> Text {
+  sign = if gain > 0 { "+" } else { "" }
+  mark = if gains.count(other => other < gain) < 3 { "◂" } else { "" }
+  "{sign}{gain}{mark}"
+}
+
+// The keys for each morning of a term. The days with no circles let skills be forgotten.
+const uneven_term = ["\r", "s", "sx", "", "", "", "s", "l\rs", "sjx", "s", "", "s"]
+
+test "the gains, marks and scores on every screen follow from the skills in the register" {
+  var app = App.new(each(1, 2, 3)), promised = 0
+  at_start = points_shown(press(edit app, "").text().lines())
+  for keys in uneven_term {
+    screen = press(edit app, keys).text()
+    lines = screen.lines()
+    points = points_shown(lines)
+    gains = List.filled_by(12, pupil => points[pupil] - at_start[pupil])
+    expect lines[3..15].map(line => columns_of(line, 56, 60))
+      == gains.map(gain => gain_text(gain, gains))
+
+    header = columns_of(lines[0], 62, 80)
+    (now, tonight) = header.cut_text(" → ")
+    expect now == "Score {promised}" and gains.sorted()[..3].sum() == promised
+    if tonight is some(number) { promised = number.to_int() else panic("a score is a number") }
+    _ = press(edit app, "t")
+  }
+
+  report_text = press(edit app, "").text()
+  shown = report_text.lines()[3..15].map(line => columns_of(line, 45, 49))
+  final_gains = score.gains(app.term).map(gain => Int(gain))
+  expect shown == final_gains.map(gain => gain_text(gain, final_gains))
+  expect report_text.contains("Score {promised},") and final_gains.sorted()[..3].sum() == promised
+}
+
+test "the list of circles has every child once, and each learner under their own leader" {
+  var app = App.new(each(1, 2, 3))
+  for keys in uneven_term {
+    circles = press(edit app, keys).text().lines()[3..16].map(line => columns_of(line, 62, 80))
+    for pupil, child in app.term.pupils {
+      expect circles.count(line => line.contains(child.name)) == 1
+      row = circles.find_where(line => line.contains(child.name)) else panic("it was just counted")
+      expect circles[row].contains(":") == (app.term.seats[pupil] is none)
+      if app.term.seats[pupil] is some(lesson) {
+        expect circles[..row].last_where(line => line.contains(":"))
+          == "{app.term.name(lesson.leader)}: {lesson.skill.title}"
+      }
+    }
+
+    _ = press(edit app, "t")
+  }
 }
