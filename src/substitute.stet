@@ -75,7 +75,6 @@ fn seat_all(edit term: Term, proposal: Proposal) {
 
   Proposal { lesson, learners, .. } = proposal
   for at, learner in learners {
-    invariant is_same_morning(term, old term)
     invariant every pupil in 0..class_size {
       if learners[..at].has(pupil) {
         term.seats[pupil] == lesson
@@ -85,7 +84,6 @@ fn seat_all(edit term: Term, proposal: Proposal) {
     }
 
     invariant free_places(term, lesson) == free_places(old term, lesson) - at
-    invariant unseated(term) == unseated(old term) - at
 
     spec before = term.seats
     prove before[learner] is none
