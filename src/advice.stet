@@ -32,8 +32,16 @@ pub fn draw(edit frame: Frame, top: Int, app: App) {
     none => offers(app) + obstacles(app)
   }
 
-  rows = tui.wrap(as_learner + as_helper(app), ink.columns - 2)
+  rows = wrap_to_fit(as_learner + as_helper(app))
   for index, row in rows.first_items(text_rows) { frame.put_row(1, top + 1 + index, row) }
+}
+
+// Each part begins a row of its own, unless that would push the last one off the panel.
+fn wrap_to_fit(runs: [Run]) -> List<List<Run>> {
+  width = ink.columns - 2
+  rows = tui.wrap(runs, width)
+  if rows.size <= text_rows { return rows }
+  tui.wrap(runs.map(run => Run { ..run, text: run.text.replace("\n", " · ") }), width)
 }
 
 fn standing(app: App) -> Text {

@@ -1,6 +1,7 @@
 // A Session runs the view with no terminal.
 import ./app { sample_app }
 import ./score
+import ./skills
 
 fn press(edit app: App, keys: Str, size: (Int, Int) = (80, 24)) -> Frame {
   var session = ui.Session.new(size)
@@ -197,6 +198,15 @@ test "the panel says who is waiting for a skill that the child has" {
   expect screen_after("j").contains("Tupaq is already sure of it.\nCould pass it on to: Kusi,")
   expect not screen_after("k\t\t\rjj").contains("Could pass it on")
   expect screen_after("k\t\rj").contains("Rosa is leading a circle. Press x to break it up.")
+}
+
+test "a crowded panel still has all of its parts" {
+  var app = App.new(23)
+  app.move_cursor(Int(skills.Skill.counting), 8 - app.pupil)
+  screen = press(edit app, "st".repeat(6) + "s").text()
+  panel = screen.lines()[17..21].map(line => line.trim()).join(" ")
+  expect panel.contains("Nobody can give this lesson now. · Not from: Teacher, Lucho,")
+  expect panel.contains("Wayra (at the market)") and panel.contains("Could pass it on to: Nina")
 }
 
 test "the first Enter of a term seats a child with the teacher" (number: Int) {
