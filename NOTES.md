@@ -17,6 +17,9 @@
 4. A skill that goes unused fades, and one that's used today isn't lost tonight.
 5. An absence is never a surprise, and a child who's at the market neither learns nor explains.
 6. The score follows the pupils who gained least, and nobody else's progress makes up for them.
+7. Arranging circles changes nothing but who sits where, and the substitute moves nobody whom the
+   player has seated.
+8. Going back a day gives back exactly that morning.
 
 ## Other rules that a player would notice
 - One lesson is enough to learn a skill, and a child can take it again while it's fading.
