@@ -3,6 +3,8 @@ import random
 import ./knowledge { Knowledge }
 import ./skills { Skill }
 
+must only panic explicitly
+
 pub const class_size = 12
 pub const market_days = [3, 7, 11]
 

@@ -25,6 +25,9 @@ const morning_keys = [
 // This runs again after every key, so change the state only inside a handler, such as
 // `if ui.is_pressed(…)`.
 pub fn show(edit app: App) {
+  // No key begins another term while this one is still being played.
+  claim if not (old app).term.is_over() { App.new never called }
+
   if app.is_confirming_quit { handle_quitting_keys(edit app) } else { handle_keys(edit app) }
   ui.canvas((edit frame) => draw_centered(edit frame, app))
 }
@@ -37,9 +40,6 @@ fn handle_quitting_keys(edit app: App) {
 }
 
 fn handle_keys(edit app: App) {
-  // No key throws away a term that's still being played.
-  claim if not (old app).term.is_over() { App.new never called }
-
   if app.is_guide_open {
     handle_guide_keys(edit app)
   } else {
