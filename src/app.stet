@@ -23,7 +23,7 @@ pub type App {
   claim every later in 1..@past.size { is_morning_after(@past[later], @past[later - 1]) }
   claim if @past.last() is some(yesterday) { is_morning_after(@term, yesterday) }
 
-  // Nothing that the player does swaps the class, or moves the score to beat.
+  // No move within a term swaps the class, or changes the score to beat.
   claim every method {
     @class_number == old @class_number
       and @score_to_beat == old @score_to_beat

@@ -87,7 +87,6 @@ fn seat_all(edit term: Term, proposal: Proposal) {
 
     spec before = term.seats
     prove before[learner] is none
-    prove before.with_item_at(learner, none) == before
     prove is_open_to(term, learner, lesson)
     term.seat(learner, lesson) catch _ { panic("a proposal fits its circle") }
     prove term.seats == before.with_item_at(learner, lesson)
