@@ -45,6 +45,18 @@ test "a terminal that's too small says so" {
   expect press(edit app, "", each((79, 24), (80, 23))).text().contains("80 by 24")
 }
 
+test "the game waits while the terminal is too small to show it" {
+  var app = sample_app()
+  _ = press(edit app, each("\r", "s", "t"), (100, 15))
+  expect app == sample_app()
+}
+
+test "q's question shows in a terminal that's too small for the game" {
+  var app = sample_app()
+  _ = press(edit app, "t")
+  expect press(edit app, "q", (100, 15)).text().contains("Quit and lose this term? (y/n)")
+}
+
 test "the panel says who can give a lesson, and why the others can't" {
   expect screen_after("ttk")
     .contains("Learn from: [Teacher] Rosa Tupaq\nNot from: Inti (at the market)")
