@@ -3,10 +3,14 @@ import ./app { sample_app }
 import ./score
 import ./skills
 
+fn render(edit session: ui.Session, edit app: App) -> Frame {
+  session.render((edit provider) => with ui.View = edit provider { show(edit app) })
+}
+
 fn press(edit app: App, keys: Str, size: (Int, Int) = (80, 24)) -> Frame {
   var session = ui.Session.new(size)
   session.send_keys(keys)
-  session.render((edit provider) => with ui.View = edit provider { show(edit app) })
+  render(edit session, edit app)
 }
 
 // Returns the text on the screen after these keys, with each run of spaces cut to one.
@@ -179,7 +183,7 @@ test "the guide covers the morning, which waits unchanged" {
 fn quits_after(keys: Str) -> Bool {
   var app = sample_app(), session = ui.Session.new((80, 24))
   session.send_keys(keys)
-  _ = session.render((edit provider) => with ui.View = edit provider { show(edit app) })
+  _ = render(edit session, edit app)
   session.has_quit()
 }
 
@@ -196,13 +200,49 @@ test "any keys keep one past morning for each day, and highlight a leader who is
 ) {
   set_time_limit(120s)
   var app = sample_app(), session = ui.Session.new((80, 24))
-  _ = session.render((edit provider) => with ui.View = edit provider { show(edit app) })
+  _ = render(edit session, edit app)
   for choice in choices {
     events = session.active_events()
     session.send_event(events[choice % events.size])
-    _ = session.render((edit provider) => with ui.View = edit provider { show(edit app) })
+    _ = render(edit session, edit app)
     expect app.past.size == app.term.day - 1
     expect app.choice == 0 or app.choice < app.leaders().size
+  }
+}
+
+table Window | size: (Int, Int) {
+  exact      | (80, 24)
+  large      | (120, 40)
+  narrow     | (79, 24)
+  short      | (80, 23)
+  tiny       | (12, 8)
+}
+
+type Step = key(u8) | resize(Window)
+
+test "in any window, a key's effect can be seen, and a term is lost only after a visible question" (
+  window: Window,
+  steps: List<Step>,
+) {
+  set_time_limit(120s)
+  var app = sample_app(), session = ui.Session.new(window.size)
+  _ = press(edit app, each("?", "\r", "t".repeat(12)))
+  var screen = render(edit session, edit app).text()
+  for step in steps.first_items(30) {
+    (app_before, screen_before) = (app, screen)
+    events = session.active_events()
+    match step {
+      :key(choice) => session.send_event(events[choice % events.size])
+      :resize(other) => session.resize(other.size)
+    }
+
+    screen = render(edit session, edit app).text()
+    if session.has_quit() {
+      expect not app.has_unfinished_term() or screen_before.contains("(y/n)")
+      return
+    }
+
+    expect app == app_before or screen != screen_before
   }
 }
 
