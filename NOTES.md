@@ -32,3 +32,4 @@
 - The header shows what the score will be tonight, if today's circles would change it.
 - Going back a day costs nothing, and works from the report too. Nothing in a term is left to chance.
 - Nothing is saved, so `q` asks before it ends a term that has begun. Ctrl-C doesn't ask.
+- While the terminal is too small, the game waits: the only keys that work are those for quitting.

@@ -22,14 +22,34 @@ const morning_keys = [
   ("q", "quit"),
 ]
 
+const quit_question = "Quit and lose this term? (y/n)"
+
 // This runs again after every key, so change the state only inside a handler, such as
 // `if ui.is_pressed(…)`.
 pub fn show(edit app: App) {
   // No key begins another term while this one is still being played.
   claim if not (old app).term.is_over() { App.new never called }
 
-  if app.is_confirming_quit { handle_quitting_keys(edit app) } else { handle_keys(edit app) }
-  ui.canvas((edit frame) => draw_centered(edit frame, app))
+  var has_room = false
+  ui.with_size((columns, rows) => {
+    has_room = columns >= ink.columns and rows >= ink.rows
+    if has_room {
+      ui.canvas((edit frame) => draw_centered(edit frame, app))
+    } else {
+      show_small_notice(app)
+    }
+  })
+
+  if app.is_confirming_quit {
+    handle_quitting_keys(edit app)
+    return
+  }
+
+  // The game waits while the player can't see it.
+  if has_room { handle_keys(edit app) }
+  if is_typed('q') {
+    if app.has_unfinished_term() { app.is_confirming_quit = true } else { ui.quit() }
+  }
 }
 
 fn is_typed(letter: Char) -> Bool { ui.is_pressed(:char(letter)) }
@@ -46,10 +66,6 @@ fn handle_keys(edit app: App) {
     if app.term.is_over() { handle_report_keys(edit app) } else { handle_morning_keys(edit app) }
     if is_typed('u') { app.undo_day() }
     if is_typed('?') { app.is_guide_open = true }
-  }
-
-  if is_typed('q') {
-    if app.has_unfinished_term() { app.is_confirming_quit = true } else { ui.quit() }
   }
 }
 
@@ -78,14 +94,16 @@ fn handle_report_keys(edit app: App) {
   if is_typed('n') { app = App.new(class.random_number()) }
 }
 
-fn draw_centered(edit frame: Frame, app: App) {
-  if frame.columns < ink.columns or frame.rows < ink.rows {
-    frame.put(0, 0, "Enlarge the terminal", ink.strong)
-    frame.put(0, 1, "to {ink.columns} by {ink.rows}.", ink.strong)
-    frame.put(0, 2, "Ctrl-C quits.", ink.faint)
-    return
+fn show_small_notice(app: App) {
+  if app.is_confirming_quit {
+    ui.text(quit_question, style: ink.bad)
+  } else {
+    ui.text("Enlarge the terminal\nto {ink.columns} by {ink.rows}.", style: ink.strong)
+    ui.text("q quits.", style: ink.faint)
   }
+}
 
+fn draw_centered(edit frame: Frame, app: App) {
   var page = Frame.new((ink.columns, ink.rows))
   draw_page(edit page, app)
   frame.put_frame((frame.columns - ink.columns) / 2, (frame.rows - ink.rows) / 2, page)
@@ -104,7 +122,7 @@ fn draw_page(edit page: Frame, app: App) {
   }
 
   if app.is_confirming_quit {
-    page.put(1, ink.rows - 1, "Quit and lose this term? (y/n)".pad_end(ink.columns), ink.bad)
+    page.put(1, ink.rows - 1, quit_question.pad_end(ink.columns), ink.bad)
   }
 }
 

@@ -55,6 +55,15 @@ test "the game waits while the terminal is too small to show it" {
   expect app == sample_app()
 }
 
+test "the keys work again as soon as the terminal is large enough" {
+  var app = sample_app(), session = ui.Session.new((100, 15))
+  session.send_keys("ttt")
+  _ = render(edit session, edit app)
+  session.resize((80, 24))
+  session.send_keys("t")
+  expect render(edit session, edit app).text().contains("Day 2 of 12")
+}
+
 test "q's question shows in a terminal that's too small for the game" {
   var app = sample_app()
   _ = press(edit app, "t")
