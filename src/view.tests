@@ -98,7 +98,7 @@ test "Tab wraps around, and moving the cursor forgets it" {
 }
 
 test "x takes a lesson back, and a lesson that nobody can give changes nothing" {
-  expect screen_after("k\r" + each("x", "\x7f")) == screen_after("k")
+  expect screen_after("k\r" + each("x", "\x7f", "\x08")) == screen_after("k")
   expect screen_after("k\t\rjx") == screen_after("")
   expect screen_after("jjj\t\r") == screen_after("jjj")
 }
