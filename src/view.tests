@@ -103,6 +103,24 @@ test "x takes a lesson back, and a lesson that nobody can give changes nothing" 
   expect screen_after("jjj\t\r") == screen_after("jjj")
 }
 
+test "each key that isn't a letter makes its move, in every form that terminals send it" {
+  (key, forms): (Str, List<Str>) = each(
+    ("k", ["\x1b[A", "\x1bOA"]),
+    ("j", ["\x1b[B", "\x1bOB"]),
+    ("l", ["\x1b[C", "\x1bOC"]),
+    ("h", ["\x1b[D", "\x1bOD"]),
+    (" ", ["\r"]),
+    ("x", ["\x7f", "\x08"]),
+  )
+
+  // A seated child has another leader highlighted, so that each of these keys has work to do.
+  seated = "k\r\t"
+  expect screen_after(seated + key) != screen_after(seated)
+  for form in forms {
+    expect screen_after(seated + form) == screen_after(seated + key)
+  }
+}
+
 test "t teaches the day, and the next morning tells what came of it" {
   screen = screen_after("jj\rkkk\t\rt")
   expect screen.contains("Day 2 of 12") and screen.contains("Teacher: free")
