@@ -54,6 +54,11 @@ pub fn show(edit app: App) {
 
 fn is_typed(letter: Char) -> Bool { ui.is_pressed(:char(letter)) }
 
+// Some terminals send Ctrl-H for this key.
+fn is_backspace_pressed() -> Bool {
+  ui.is_pressed(:backspace) or ui.is_pressed(:char('h'), mods: :ctrl)
+}
+
 fn handle_quitting_keys(edit app: App) {
   if is_typed('y') { ui.quit() }
   if is_typed('n') or ui.is_pressed(:escape) { app.is_confirming_quit = false }
@@ -84,7 +89,7 @@ fn handle_morning_keys(edit app: App) {
   if ui.is_pressed(:down) or is_typed('j') { app.move_cursor(0, 1) }
   if ui.is_pressed(:tab) { app.choose_next_leader() }
   if ui.is_pressed(:enter) or is_typed(' ') { app.seat() }
-  if ui.is_pressed(:backspace) or is_typed('x') { app.unseat() }
+  if is_backspace_pressed() or is_typed('x') { app.unseat() }
   if is_typed('s') { app.seat_the_rest() }
   if is_typed('t') { app.teach() }
 }
