@@ -2,6 +2,11 @@
 
 ## Open questions about the spec
 - How many pupils are "the pupils who gained least"? The score adds up the lowest three gains.
+- Should a term that leaves one child out be able to win? Here it can, since two good gains can
+  outweigh a bad one. In class 752, keeping Nina out of every circle that the substitute makes
+  scores 14 against the substitute's 13. Counting the lowest gain for more would make that harder.
+- Should the report show a skill that was learned and then lost within the term? Here it compares
+  only the first morning with the end, so such a skill looks like one that was never taught.
 - Can a child explain and learn on the same day? Here they can't: a child sits in one circle a day,
   since the spec says that a lesson is passed along "tomorrow".
 - Can a prerequisite fade from under a skill that needs it? Here it can't: using a skill uses all
@@ -31,5 +36,7 @@
   count toward the score.
 - The header shows what the score will be tonight, if today's circles would change it.
 - Going back a day costs nothing, and works from the report too. Nothing in a term is left to chance.
-- Nothing is saved, so `q` asks before it ends a term that has begun. Ctrl-C doesn't ask.
+- Going back drops the circles that were arranged since, and there's no going forward again.
+- Nothing is saved, so `q` asks before it ends a term that has begun. Ctrl-C doesn't ask, and at the
+  report nor do `q`, `r` and `n`.
 - While the terminal is too small, the game waits: the only keys that work are those for quitting.
