@@ -20,6 +20,7 @@
 7. Arranging circles changes nothing but who sits where, and the substitute moves nobody whom the
    player has seated.
 8. Going back a day gives back exactly that morning.
+9. The floor is the same from the first morning to the report, whatever the player does.
 
 ## Other rules that a player would notice
 - One lesson is enough to learn a skill, and a child can take it again while it's fading.

@@ -1,5 +1,6 @@
 // The state of the interface, and what the player can do to it. It knows nothing about the screen.
 import ./class { PupilId, class_size, register }
+import ./score
 import ./skills { Skill, skill_count }
 import ./substitute
 import ./term { Leader, Lesson, Term, everyone, frees_only, is_open_to, is_same_morning }
@@ -7,6 +8,7 @@ import ./term { Leader, Lesson, Term, everyone, frees_only, is_open_to, is_same_
 pub type App {
   pub readonly class_number: Int,
   pub readonly score_to_beat: Int,
+  pub readonly floor: score.Floor,
   pub readonly term: Term,
   // Each earlier morning, with the circles that were taught that day.
   pub readonly past: List<Term> = [],
@@ -23,10 +25,11 @@ pub type App {
   claim every later in 1..@past.size { is_morning_after(@past[later], @past[later - 1]) }
   claim if @past.last() is some(yesterday) { is_morning_after(@term, yesterday) }
 
-  // No move within a term swaps the class, or changes the score to beat.
+  // No move within a term swaps the class, or changes the score to beat or the floor.
   claim every method {
     @class_number == old @class_number
       and @score_to_beat == old @score_to_beat
+      and @floor == old @floor
       and @term.pupils_at_start == (old @term).pupils_at_start
   }
 
@@ -45,9 +48,12 @@ spec fn is_morning_after(today: Term, yesterday: Term) -> Bool {
 pub fn App.new(class_number: Int) -> App {
   claim result.class_number == class_number
   claim result.term == Term.new(class.deal(class_number))
+  claim result.score_to_beat == score.of(substitute.whole_term(class.deal(class_number)))
+  claim result.floor == score.floor_set_by(substitute.whole_term(class.deal(class_number)))
 
   pupils = class.deal(class_number)
   term = Term.new(pupils)
+  substitutes_term = substitute.whole_term(pupils)
 
   // The cursor starts where Enter will work, to show a new player how a circle is made.
   first_lesson = Lesson { leader: :teacher, skill: :letters }
@@ -55,7 +61,8 @@ pub fn App.new(class_number: Int) -> App {
     else panic("five children have no permanent skill, and only three can't follow the teacher")
   App {
     class_number,
-    score_to_beat: substitute.score_with(pupils),
+    score_to_beat: score.of(substitutes_term),
+    floor: score.floor_set_by(substitutes_term),
     term,
     pupil,
     skill: first_lesson.skill,

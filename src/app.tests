@@ -4,6 +4,7 @@ pub fn sample_app() -> App {
   App {
     class_number: 1,
     score_to_beat: 20,
+    floor: 5,
     term: Term.new(sample_class()),
     pupil: 0,
     skill: :letters,

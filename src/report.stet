@@ -78,6 +78,7 @@ fn draw_summary(edit frame: Frame, app: App, gained: score.Gains) {
     "A substitute teacher scores {app.score_to_beat} with this class.",
     ink.plain,
   )
+  frame.append(" The floor is a gain of {ink.signed(app.floor)}.", ink.plain)
   frame.put(1, summary_row + 3, verdict(final_score - app.score_to_beat), ink.strong)
 }
 

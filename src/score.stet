@@ -8,6 +8,9 @@ import ./term { Term }
 pub type Gains = [Gain; class_size]
 pub type Gain = Int where -2 * skill_count <= it <= 2 * skill_count
 
+// The least that every pupil has to gain. Gaining nothing is never enough.
+pub type Floor = Gain where it >= 1
+
 table worth(mastery: Mastery) -> Int {
   :unknown   => 0
   :fading(_) => 1
@@ -76,6 +79,16 @@ pub fn gains(term: Term) -> Gains {
   }
 
   gained
+}
+
+// Returns the lowest gain in this term, or 1 if that's less.
+pub fn floor_set_by(term: Term) -> Floor {
+  claim never panics
+  claim result == 1 or any pupil in 0..class_size { result == progress(term, pupil) }
+  claim every pupil in 0..class_size { result <= max(progress(term, pupil), 1) }
+
+  gained = gains(term)
+  max(gained[lowest_except(gained, [])], 1)
 }
 
 // Returns the three pupils who gained least, lowest first. A tie goes by the register.

@@ -17,3 +17,10 @@ test "learning and explaining each gain a point, and forgetting loses one" {
   term.teach()
   expect [beginners[0], rosa, tupaq, inti].map(pupil => gains(term)[pupil]) == [1, 1, 0, -1]
 }
+
+test "the floor is +1 if the lowest gain is 0, or less" {
+  var term = Term.new(sample_class())
+  expect gains(term).min() == 0 and floor_set_by(term) == 1
+  for _ in 0..3 { term.teach() }
+  expect gains(term).min() == -1 and floor_set_by(term) == 1
+}

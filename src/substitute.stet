@@ -1,5 +1,6 @@
-// A substitute teacher, who can finish a morning's plan and who sets the score to beat. They favor
-// whoever is behind, but never look past tonight, so a player who plans ahead can do better.
+// A substitute teacher, who can finish a morning's plan and who sets the score to beat and the
+// floor. They favor whoever is behind, but never look past tonight, so a player who plans ahead can
+// do better.
 import ./class { Class, PupilId, class_size, register }
 import ./knowledge { Activity }
 import ./score
@@ -134,7 +135,8 @@ fn benefit(term: Term, pupil: PupilId, activity: Activity) -> Int {
     - score.points(term.knowledge_tomorrow(pupil))
 }
 
-fn whole_term(pupils: Class) -> Term {
+// Returns the term as it ends if the substitute teaches every day of it.
+pub fn whole_term(pupils: Class) -> Term {
   var term = Term.new(pupils)
   while not term.is_over() {
     seat_the_rest(edit term)
@@ -143,5 +145,3 @@ fn whole_term(pupils: Class) -> Term {
 
   term
 }
-
-pub fn score_with(pupils: Class) -> Int { score.of(whole_term(pupils)) }

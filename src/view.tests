@@ -202,6 +202,19 @@ test "leaving every morning to the substitute ties the score to beat" {
   expect screen.contains("Score {app.score_to_beat},") and screen.contains("You matched")
 }
 
+test "the floor shows beside the score to beat on every morning, and in the report" {
+  (number, floor, to_beat) = each((7, 6, 21), (752, 3, 13), (2, 6, 21), (5, 7, 22))
+  var app = App.new(number)
+  for keys in uneven_term {
+    expect press(edit app, keys).text().lines()[1].contains("Floor +{floor}   To beat {to_beat}")
+    _ = press(edit app, "tut")
+  }
+
+  expect press(edit app, "")
+    .text()
+    .contains("scores {to_beat} with this class. The floor is a gain of +{floor}.")
+}
+
 test "the guide covers the morning, which waits unchanged" {
   expect screen_after("?").contains("A lesson needs a shared language")
   expect screen_after("k\r?tsjx" + each("\r", " ", "?", "\x1b")) == screen_after("k\r")
