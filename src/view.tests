@@ -371,3 +371,25 @@ test "the list of circles has every child once, and each learner under their own
     _ = press(edit app, "t")
   }
 }
+
+// Returns the keys that move the cursor from where it is to this child.
+fn keys_to(app: App, name: Str) -> Text {
+  row = app.term.pupils.find_where(child => child.name == name) else panic("no such child")
+  "j".repeat((row - app.pupil).floor_mod(12))
+}
+
+// Leaves a term to the substitute, but frees one child on these days. Returns the report.
+fn report_without(number: Int, name: Str, days: [Int]) -> Text {
+  var app = App.new(number)
+  days_keys = List.filled_by(12, index => if days.has(index + 1) { "sxt" } else { "st" })
+  press(edit app, keys_to(app, name) + days_keys.join("")).text()
+}
+
+fn verdict_in(report_text: Str) -> Text { report_text.lines()[20].trim() }
+
+test "a term in which a child never had a lesson isn't praised" {
+  screen = report_without(752, "Nina", [1, 2, 3, 4, 5, 6, 7, 8, 9, 10, 11, 12])
+  expect screen.contains("Score 14, from the three who gained least: Nina -1,")
+  expect screen.contains("scores 13 with this class. The floor is a gain of +3.")
+  expect verdict_in(screen) == "Left behind, under the floor: Nina."
+}
