@@ -1,7 +1,7 @@
 // The screen that ends a term, with a line on each pupil's progress.
 import extra/tui { Frame, Style }
 import ./app { App }
-import ./class { PupilId, register }
+import ./class { PupilId, class_size, register }
 import ./ink
 import ./knowledge { Mastery }
 import ./score
@@ -79,11 +79,27 @@ fn draw_summary(edit frame: Frame, app: App, gained: score.Gains) {
     ink.plain,
   )
   frame.append(" The floor is a gain of {ink.signed(app.floor)}.", ink.plain)
-  frame.put(1, summary_row + 3, verdict(final_score - app.score_to_beat), ink.strong)
+  frame.put(1, summary_row + 3, verdict(app), ink.strong)
+}
+
+fn verdict(app: App) -> Text {
+  // It says that children were left behind exactly when one is under the floor, whatever the score.
+  claim result.starts_with("Left behind")
+    == any pupil in 0..class_size { score.gains(app.term)[pupil] < app.floor }
+
+  // A child who gained nothing is never overlooked, however low the substitute set the floor.
+  claim every pupil in 0..class_size {
+    if score.gains(app.term)[pupil] <= 0 { result.starts_with("Left behind") }
+  }
+
+  claim result.starts_with("Left behind")
+    or result == verdict_on_score(score.of(app.term) - app.score_to_beat)
+
+  verdict_on_score(score.of(app.term) - app.score_to_beat)
 }
 
 // `lead` is how far the player's score is above the substitute's.
-fn verdict(lead: Int) -> Str {
+fn verdict_on_score(lead: Int) -> Str {
   match lead {
     0 => "You matched the substitute. Try planning a day or two ahead."
     1..=3 => "You beat the substitute. The parents ask you to stay for another year."
@@ -93,5 +109,8 @@ fn verdict(lead: Int) -> Str {
   }
 }
 
-expect verdict(3).starts_with("You beat") and verdict(4).starts_with("A remarkable")
-expect verdict(-4).starts_with("A near") and verdict(-5).starts_with("Some children")
+expect verdict_on_score(3).starts_with("You beat")
+  and verdict_on_score(4).starts_with("A remarkable")
+
+expect verdict_on_score(-4).starts_with("A near")
+  and verdict_on_score(-5).starts_with("Some children")

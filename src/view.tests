@@ -1,7 +1,9 @@
 // A Session runs the view with no terminal.
 import ./app { sample_app }
+import ./class { PupilId }
 import ./score
 import ./skills
+import ./substitute
 
 fn render(edit session: ui.Session, edit app: App) -> Frame {
   session.render((edit provider) => with ui.View = edit provider { show(edit app) })
@@ -392,4 +394,45 @@ test "a term in which a child never had a lesson isn't praised" {
   expect screen.contains("Score 14, from the three who gained least: Nina -1,")
   expect screen.contains("scores 13 with this class. The floor is a gain of +3.")
   expect verdict_in(screen) == "Left behind, under the floor: Nina."
+}
+
+// One day as a player might spend it. A number moves the cursor down by that many rows.
+type Plan = as_usual | without(PupilId) | only(PupilId) | no_circles | taken_back(PupilId)
+
+fn keys_for(plan: Plan) -> Text {
+  match plan {
+    :as_usual => "st"
+    :without(rows) => "s{"j".repeat(rows)}xt"
+    :only(rows) => "{"j".repeat(rows)}\rt"
+    :no_circles => "t"
+    :taken_back(rows) => "{"j".repeat(rows)}\rtuxt"
+  }
+}
+
+test "the verdict names those under the floor, and speaks of the score only if there are none" (
+  number: Int,
+  plans: List<Plan>,
+) {
+  set_time_limit(120s)
+  var app = App.new(number)
+  floor = max(score.gains(substitute.whole_term(app.term.pupils)).min() else panic("no pupils"), 1)
+  keys = List.filled_by(12, day => keys_for(plans.get(day) else :as_usual)).join("")
+  screen = press(edit app, keys).text()
+
+  var names = List<Text>()
+  gained = score.gains(app.term)
+  for gain in -18..floor {
+    for pupil, child in app.term.pupils {
+      if gained[pupil] == gain { names.push(child.name) }
+    }
+  }
+
+  if names.is_empty() {
+    expect not screen.lower_ascii().contains("left behind")
+    expect verdict_in(screen).contains("You matched") == (score.of(app.term) == app.score_to_beat)
+  } else {
+    others = if names.size > 3 { " and {names.size - 3} more" } else { "" }
+    expect verdict_in(screen)
+      == "Left behind, under the floor: {names.first_items(3).join(", ")}{others}."
+  }
 }
