@@ -1,9 +1,6 @@
 # Notes
 
 ## Open questions about the spec
-- Should a term that leaves one child out be able to win? Here it can, since two good gains can
-  outweigh a bad one. In class 752, keeping Nina out of every circle that the substitute makes
-  scores 14 against the substitute's 13. Counting the lowest gain for more would make that harder.
 - Should the report show a skill that was learned and then lost within the term? Here it compares
   only the first morning with the end, so such a skill looks like one that was never taught.
 
@@ -21,6 +18,8 @@
    player has seated.
 8. Going back a day gives back exactly that morning.
 9. The floor is the same from the first morning to the report, whatever the player does.
+10. No term beats or matches the substitute while any child is under the floor, and a child who
+    gained nothing is always under it.
 
 ## Other rules that a player would notice
 - One lesson is enough to learn a skill, and a child can take it again while it's fading.

@@ -50,6 +50,10 @@ fn sections() -> List<(Text, Text)> {
     A skill is worth 1, or 2 if it's permanent. After {term_days} days, your
     score is the total gain of the three pupils who gained least ◂.
     """
+  floor = """
+    The floor is the lowest gain under the substitute, and at least +1.
+    A child who ends below it is left behind, and then you can't win.
+    """
   playing = """
     Move to a child and a skill with the arrows. Tab picks who teaches
     it, and Enter seats the child. x frees a child, s lets a substitute
@@ -61,6 +65,7 @@ fn sections() -> List<(Text, Text)> {
     ("Memory", memory),
     ("Markets", markets),
     ("Score", scoring),
+    ("Floor", floor),
     ("To play", playing),
   ]
 }

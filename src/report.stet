@@ -13,6 +13,9 @@ const summary_row = 17
 const gain_column = 45
 const helped_column = 68
 
+// The verdict names this many of those who were left behind, and counts the rest.
+const most_named = 3
+
 pub fn draw(edit frame: Frame, app: App) {
   frame.put(1, 0, "End-of-term report", ink.gold)
   frame.append(" · class {app.class_number}", ink.plain)
@@ -95,22 +98,31 @@ fn verdict(app: App) -> Text {
   claim result.starts_with("Left behind")
     or result == verdict_on_score(score.of(app.term) - app.score_to_beat)
 
-  verdict_on_score(score.of(app.term) - app.score_to_beat)
+  left_behind = score.under_floor(score.gains(app.term), app.floor)
+  if left_behind.is_empty() {
+    return verdict_on_score(score.of(app.term) - app.score_to_beat)
+  }
+
+  prove score.gains(app.term)[left_behind[0]] < app.floor
+  names = left_behind.map(pupil => app.term.pupils[pupil].name)
+  others = if names.size > most_named { " and {names.size - most_named} more" } else { "" }
+  "Left behind, under the floor: {names.first_items(most_named).join(", ")}{others}."
 }
 
 // `lead` is how far the player's score is above the substitute's.
 fn verdict_on_score(lead: Int) -> Str {
+  claim not result.starts_with("Left behind")
+
   match lead {
     0 => "You matched the substitute. Try planning a day or two ahead."
     1..=3 => "You beat the substitute. The parents ask you to stay for another year."
     -4..=-1 => "A near thing. Those three needed a little more of the school's time."
     _ if lead > 0 => "A remarkable term! Families in the next valley are asking about places."
-    else => "Some children were left behind. Let more of them teach each other."
+    else => "Well short of the substitute. Let more of the children teach each other."
   }
 }
 
 expect verdict_on_score(3).starts_with("You beat")
-  and verdict_on_score(4).starts_with("A remarkable")
-
+expect verdict_on_score(4).starts_with("A remarkable")
 expect verdict_on_score(-4).starts_with("A near")
-  and verdict_on_score(-5).starts_with("Some children")
+expect verdict_on_score(-5).starts_with("Well short")

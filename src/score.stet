@@ -91,6 +91,17 @@ pub fn floor_set_by(term: Term) -> Floor {
   max(gained[lowest_except(gained, [])], 1)
 }
 
+// Returns the pupils who are left behind, lowest first. A tie goes by the register.
+pub fn under_floor(gained: Gains, floor: Floor) -> List<PupilId> {
+  claim every pupil in 0..class_size { result.has(pupil) == (gained[pupil] < floor) }
+  claim every at in 1..result.size {
+    (earlier, later) = (result[at - 1], result[at])
+    gained[earlier] < gained[later] or (gained[earlier] == gained[later] and earlier < later)
+  }
+
+  register.filter(pupil => gained[pupil] < floor).sorted_by(pupil => gained[pupil])
+}
+
 // Returns the three pupils who gained least, lowest first. A tie goes by the register.
 pub fn furthest_behind(gained: Gains) -> [PupilId; 3] {
   claim are_distinct(result[0], result[1], result[2])

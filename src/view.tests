@@ -396,6 +396,40 @@ test "a term in which a child never had a lesson isn't praised" {
   expect verdict_in(screen) == "Left behind, under the floor: Nina."
 }
 
+test "with the lowest child exactly at the floor, a term can match or beat the substitute" {
+  matched = report_without(7, "Chaska", [])
+  expect matched.contains("Score 21, from the three who gained least: Pablo +6,")
+  expect verdict_in(matched).starts_with("You matched the substitute.")
+
+  beaten = report_without(2, "Rosa", [4])
+  expect beaten.contains("Score 22, from the three who gained least: Lucho +6,")
+  expect verdict_in(beaten).starts_with("You beat the substitute.")
+}
+
+test "with one child a point under the floor, it can do neither" {
+  ahead = report_without(7, "Chaska", [2])
+  expect ahead.contains("Score 22, from the three who gained least: Pablo +5,")
+  expect verdict_in(ahead) == "Left behind, under the floor: Pablo."
+
+  level = report_without(5, "Kusi", [2])
+  expect level.contains("Score 22, from the three who gained least: Inti +6, Tupaq +7,")
+  expect verdict_in(level) == "Left behind, under the floor: Inti."
+}
+
+test "the verdict names three of those left behind, and counts the rest" {
+  var app = App.new(7)
+  screen = press(edit app, "\r" + "t".repeat(12)).text()
+  expect screen.contains("Score -3,")
+  expect verdict_in(screen) == "Left behind, under the floor: Rumi, Julia, Urpi and 9 more."
+}
+
+test "the guide explains the floor, and still has room for its chart and its keys" {
+  lines = screen_after("?").lines().map(line => "{line}")
+  expect lines[14] == "Floor The floor is the lowest gain under the substitute, and at least +1."
+  expect lines[15] == "A child who ends below it is left behind, and then you can't win."
+  expect lines[21].ends_with("Accounts") and lines[23].starts_with("Enter to the classroom")
+}
+
 // One day as a player might spend it. A number moves the cursor down by that many rows.
 type Plan = as_usual | without(PupilId) | only(PupilId) | no_circles | taken_back(PupilId)
 
