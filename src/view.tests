@@ -470,3 +470,18 @@ test "the verdict names those under the floor, and speaks of the score only if t
       == "Left behind, under the floor: {names.first_items(3).join(", ")}{others}."
   }
 }
+
+// Returns the report's marks for this child, one for each skill, and then their gain.
+fn report_row(report_text: Str, name: Str) -> List<Text> {
+  row = report_text.lines()[3..15].first_where(line => columns_of(line, 1, 9) == name)
+    else panic("no such child")
+  columns_of(row, 9, 48).words().map(word => "{word}")
+}
+
+test "a skill that was learned and then lost is marked as forgotten" {
+  var app = App.new(7)
+  screen = press(edit app, "\r" + "t".repeat(12)).text()
+  expect report_row(screen, "Sami")[0] == "·"
+  expect report_row(screen, "Chaska").last() == "0"
+  expect report_row(screen, "Chaska")[0] == "×"
+}
