@@ -43,10 +43,7 @@ fn draw_pupil(edit frame: Frame, app: App, pupil: PupilId, gained: score.Gains) 
   row = first_pupil_row + pupil
   frame.put(1, row, child.name.pad_end(8), ink.plain)
   for skill in Skill.all {
-    (symbol, style) = change_symbol(
-      app.term.pupils_at_start[pupil].knowledge.mastery(skill),
-      child.knowledge.mastery(skill),
-    )
+    (symbol, style) = skill_mark(app, pupil, skill)
     frame.append(" {symbol}  ", style)
   }
 
@@ -57,6 +54,19 @@ fn draw_pupil(edit frame: Frame, app: App, pupil: PupilId, gained: score.Gains) 
 
   days_helped = app.past.count(day => day.activity(pupil) is :explaining(_))
   frame.put(helped_column, row, "{days_helped}".pad_start(7), ink.plain)
+}
+
+fn skill_mark(app: App, pupil: PupilId, skill: Skill) -> (Str, Style) {
+  // A dot is for a skill that the child never knew, and a cross for one that they knew and lost.
+  spec is_known = app.term.pupils[pupil].knowledge.has(skill)
+  spec was_known = any morning in app.past { morning.pupils[pupil].knowledge.has(skill) }
+  claim (result.0 == "·") == (not is_known and not was_known)
+  claim (result.0 == "×") == (not is_known and was_known)
+
+  change_symbol(
+    app.term.pupils_at_start[pupil].knowledge.mastery(skill),
+    app.term.pupils[pupil].knowledge.mastery(skill),
+  )
 }
 
 table change_symbol(at_start: Mastery, at_end: Mastery) -> (Str, Style) {

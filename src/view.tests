@@ -485,3 +485,36 @@ test "a skill that was learned and then lost is marked as forgotten" {
   expect report_row(screen, "Chaska").last() == "0"
   expect report_row(screen, "Chaska")[0] == "×"
 }
+
+// Returns this child's cell for each skill in a morning's register.
+fn register_cells(lines: [Str], pupil: PupilId) -> List<Text> {
+  List.filled_by(9, skill => columns_of(lines[3 + pupil], 21 + 4 * skill, 22 + 4 * skill))
+}
+
+fn is_known_cell(cell: Str) -> Bool { cell is "★" | "1" | "2" | "3" }
+
+test "each mark in the report follows from what the register showed on the term's mornings" (
+  number: Int,
+  plans: List<Plan>,
+) {
+  set_time_limit(120s)
+  var app = App.new(number), screens: List<Text> = [press(edit app, "").text()]
+  for day in 0..12 {
+    screens.push(press(edit app, keys_for(plans.get(day) else :no_circles)).text())
+  }
+
+  for pupil, child in app.term.pupils {
+    mornings = screens[..12].map(screen => register_cells(screen.lines(), pupil))
+    marks = report_row(screens[12], child.name)
+    for index, skill in skills.Skill.all {
+      first = mornings[0][index]
+      expected = match child.knowledge.mastery(skill) {
+        :permanent => if first == "★" { "☆" } else { "★" }
+        :fading(_) => if is_known_cell(first) { "○" } else { "●" }
+        :unknown => if mornings.any(cells => is_known_cell(cells[index])) { "×" } else { "·" }
+      }
+
+      expect marks[index] == expected
+    }
+  }
+}
