@@ -1,8 +1,7 @@
 # Notes
 
 ## Open questions about the spec
-- Should the report show a skill that was learned and then lost within the term? Here it compares
-  only the first morning with the end, so such a skill looks like one that was never taught.
+None.
 
 ## Rules that must always hold
 1. A child learns a skill only from someone who knew it that morning and shares a language with
@@ -20,6 +19,7 @@
 9. The floor is the same from the first morning to the report, whatever the player does.
 10. No term beats or matches the substitute while any child is under the floor, and a child who
     gained nothing is always under it.
+11. The report shows `·` only for a skill that the child never knew in that term.
 
 ## Other rules that a player would notice
 - One lesson is enough to learn a skill, and a child can take it again while it's fading.

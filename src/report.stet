@@ -65,17 +65,18 @@ fn skill_mark(app: App, pupil: PupilId, skill: Skill) -> (Str, Style) {
 
   change_symbol(
     app.term.pupils_at_start[pupil].knowledge.mastery(skill),
+    app.past.any(morning => morning.pupils[pupil].knowledge.has(skill)),
     app.term.pupils[pupil].knowledge.mastery(skill),
   )
 }
 
-table change_symbol(at_start: Mastery, at_end: Mastery) -> (Str, Style) {
-  :permanent | :permanent => ("☆", ink.faint)
-  _          | :permanent => ("★", ink.gold)
-  :unknown   | :fading(_) => ("●", ink.good)
-  _          | :fading(_) => ("○", ink.faint)
-  :unknown   | :unknown   => ("·", ink.faint)
-  _          | :unknown   => ("×", ink.bad)
+table change_symbol(at_start: Mastery, was_ever_known: Bool, at_end: Mastery) -> (Str, Style) {
+  :permanent | _     | :permanent => ("☆", ink.faint)
+  _          | _     | :permanent => ("★", ink.gold)
+  :unknown   | _     | :fading(_) => ("●", ink.good)
+  _          | _     | :fading(_) => ("○", ink.faint)
+  _          | false | :unknown   => ("·", ink.faint)
+  _          | true  | :unknown   => ("×", ink.bad)
 }
 
 fn draw_summary(edit frame: Frame, app: App, gained: score.Gains) {

@@ -486,6 +486,17 @@ test "a skill that was learned and then lost is marked as forgotten" {
   expect report_row(screen, "Chaska")[0] == "×"
 }
 
+test "a skill that was lost and then learned again is marked as learned" {
+  var app = App.new(7)
+  row = report_row(press(edit app, "\r" + "t".repeat(11) + "\rt").text(), "Chaska")
+  expect row[0] == "●" and row.last() == "+1"
+}
+
+test "a lesson that was taken back leaves no mark" {
+  var app = App.new(7)
+  expect report_row(press(edit app, "\rtux" + "t".repeat(12)).text(), "Chaska")[0] == "·"
+}
+
 // Returns this child's cell for each skill in a morning's register.
 fn register_cells(lines: [Str], pupil: PupilId) -> List<Text> {
   List.filled_by(9, skill => columns_of(lines[3 + pupil], 21 + 4 * skill, 22 + 4 * skill))
