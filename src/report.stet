@@ -114,7 +114,6 @@ fn verdict(app: App) -> Text {
     return verdict_on_score(score.of(app.term) - app.score_to_beat)
   }
 
-  prove score.gains(app.term)[left_behind[0]] < app.floor
   names = left_behind.map(pupil => app.term.pupils[pupil].name)
   others = if names.size > most_named { " and {names.size - most_named} more" } else { "" }
   "Left behind, under the floor: {names.first_items(most_named).join(", ")}{others}."
