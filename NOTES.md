@@ -1,7 +1,10 @@
 # Notes
 
 ## Open questions about the spec
-None.
+- Is dropping a term a change, for the order of the book's page? It's taken to be one, so a class
+  that keeps its best moves to the top, and stays chosen.
+- Should the game refuse to start if the book's folder is missing and can't be made? It's taken as
+  an empty book that can't be written, so play goes on, and the first change says "Not saved".
 
 ## Rules that must always hold
 1. A child learns a skill only from someone who knew it that morning and shares a language with
@@ -20,6 +23,14 @@ None.
 10. No term beats or matches the substitute while any child is under the floor, and a child who
     gained nothing is always under it.
 11. The report shows `·` only for a skill that the child never knew in that term.
+12. However the game stops, it gives back exactly the unfinished term that it last showed, earlier
+    mornings included, unless it said "Not saved". A change is saved before it's shown, so a game
+    that's killed between the two gives back that change too.
+13. A class's best never gets worse, and a term that left a child behind never displaces one that
+    didn't.
+14. Playing or dropping one class's term never changes another class's term or best.
+15. A book that can't be read, is damaged or holds a term that the rules don't allow is left
+    untouched, and so is one that another game is using.
 
 ## Other rules that a player would notice
 - One lesson is enough to learn a skill, and a child can take it again while it's fading.
@@ -32,6 +43,13 @@ None.
 - The header shows what the score will be tonight, if today's circles would change it.
 - Going back a day costs nothing, and works from the report too. Nothing in a term is left to chance.
 - Going back drops the circles that were arranged since, and there's no going forward again.
-- Nothing is saved, so `q` asks before it ends a term that has begun. Ctrl-C doesn't ask, and at the
-  report nor do `q`, `r` and `n`.
+- `q` asks only while the screen says "Not saved". Ctrl-C never asks.
+- A key that leaves the circles and the day as they were isn't a change. It doesn't move a class up
+  the book's page, and it doesn't try a failed save again.
+- A class with no best leaves the book when its term is back at day 1 with nobody seated.
+- The book's page opens with its first row chosen, and the choice stops at each end of the list.
+- A random class may be one that's in the book, and then its unfinished term is taken up.
+- If the book's folder is removed during play, the next change makes it again. But if another game
+  has begun a book there meanwhile, that one is left alone, and this game says "Not saved".
+- With no `--book` and no home folder, the game says so and exits with 1.
 - While the terminal is too small, the game waits: the only keys that work are those for quitting.
