@@ -1,5 +1,6 @@
 // The state of the interface, and what the player can do to it. It knows nothing about the screen.
 import ./class { PupilId, class_size, register }
+import ./diary { Diary }
 import ./score
 import ./skills { Skill, skill_count }
 import ./substitute
@@ -67,6 +68,20 @@ pub fn App.new(class_number: Int) -> App {
     pupil,
     skill: first_lesson.skill,
   }
+}
+
+// Takes a term up where its diary ends. It fails if the rules don't allow that term.
+pub fn App.resume(class_number: Int, days: Diary) -> App {
+  fresh = App.new(class_number)
+  var past = diary.replay(fresh.term.pupils, days)
+  term = past.pop() else panic("a diary has at least today")
+  App { ..fresh, term, past }
+}
+
+// Returns what `resume` needs, or none if there's no unfinished term to take up.
+pub fn App.diary(self) -> Diary? {
+  if not @has_unfinished_term() { return none }
+  @past.map(morning => morning.seats) + [@term.seats]
 }
 
 pub fn App.has_unfinished_term(self) -> Bool {

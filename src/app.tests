@@ -28,3 +28,46 @@ test "going back from the report gives each morning in turn, whatever is rearran
 
   expect mornings.size == 12 and app.past.is_empty()
 }
+
+test "a term has a diary from its first seat until the report" {
+  var app = App.new(7)
+  expect app.diary() is none
+  app.seat()
+  expect app.diary() == [app.term.seats]
+  app.unseat()
+  expect app.diary() is none
+  while not app.term.is_over() {
+    app.teach()
+    expect app.diary()?.size == if app.term.is_over() { none } else { app.term.day }
+  }
+}
+
+type Step = seat(columns: u8, rows: u8) | free(rows: u8) | seat_the_rest | teach | undo_day
+
+test "any unfinished term is taken up exactly, with its earlier mornings" (
+  number: Int,
+  steps: List<Step>,
+) {
+  set_time_limit(120s)
+  var app = App.new(number)
+  for step in steps {
+    match step {
+      :seat(columns, rows) => {
+        app.move_cursor(columns, rows)
+        app.choose_next_leader()
+        app.seat()
+      }
+      :free(rows) => {
+        app.move_cursor(0, rows)
+        app.unseat()
+      }
+      :seat_the_rest => app.seat_the_rest()
+      :teach => if not app.term.is_over() { app.teach() }
+      :undo_day => app.undo_day()
+    }
+  }
+
+  resumed = App.resume(number, app.diary() else return)
+  expect resumed.term == app.term and resumed.past == app.past
+  expect resumed.score_to_beat == app.score_to_beat and resumed.floor == app.floor
+}

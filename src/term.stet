@@ -24,6 +24,9 @@ pub const everyone: List<Leader> = [Leader.teacher] + register.map(pupil => Lead
 // The children who have the same lesson make up a circle.
 pub data Lesson { leader: Leader, skill: Skill }
 
+// Each child's lesson for a day. A helper has none, and nor has a child who's left alone.
+pub type Seats = [Lesson?; class_size]
+
 pub type Refusal =
   | learner_away
   | not_ready
@@ -41,8 +44,7 @@ pub type Term {
   pub readonly pupils: Class,
   pub readonly pupils_at_start: Class,
   pub readonly day: Day = 1,
-  // Each child's lesson for today. A helper has none, and nor has a child who's left alone.
-  pub readonly seats: [Lesson?; class_size] = [none; class_size],
+  pub readonly seats: Seats = [none; class_size],
 }
   claim every learner in 0..class_size {
     if @seats[learner] is some(lesson) { is_teachable(@pupils, @day, learner, lesson) }
@@ -221,6 +223,15 @@ pub fn Term.seat(edit self, learner: PupilId, lesson: Lesson) {
 
   if @refusal(learner, lesson) is some(reason) { fail reason }
   @seats[learner] = lesson
+}
+
+// Seats a whole morning's circles, or fails if the rules refuse any of the seats.
+pub fn Term.arrange(edit self, seats: Seats) {
+  require @seats.all(seat => seat is none)
+
+  for learner, seat in seats {
+    if seat is some(lesson) { @seat(learner, lesson) }
+  }
 }
 
 // Takes a child out of their circle. If they lead it, it breaks up.
