@@ -1,0 +1,92 @@
+// The school book, which holds each class's unfinished term and its best result.
+import ./class { class_size }
+import ./diary { Diary }
+
+pub type Headcount = Int where 0 <= it <= class_size
+
+// How a term ended.
+pub data Outcome { score: Int, left_behind: Headcount }
+
+pub type Standing = beat | matched | fell_short | left_behind(Headcount)
+
+pub fn Outcome.is_better_than(self, other: Outcome) -> Bool {
+  if @left_behind != other.left_behind { return @left_behind < other.left_behind }
+  @score > other.score
+}
+
+pub fn Outcome.standing(self, score_to_beat: Int) -> Standing {
+  if @left_behind > 0 { return :left_behind(@left_behind) }
+  if @score > score_to_beat {
+    :beat
+  } else if @score == score_to_beat {
+    :matched
+  } else {
+    :fell_short
+  }
+}
+
+pub Standing is Shown {
+  fn text(self) -> Text {
+    match self {
+      :beat => "beat"
+      :matched => "matched"
+      :fell_short => "fell short"
+      :left_behind(count) => "{count} left behind"
+    }
+  }
+}
+
+// The score to beat is kept, since working it out takes the substitute a whole term.
+pub data Entry { score_to_beat: Int, days: Diary?, best: Outcome? }
+
+// The entries go by class number, and the one that was changed last comes last.
+pub type Book { pub readonly entries: Map<Int, Entry> = Map() }
+  claim every _, entry in @entries { entry.days is not none or entry.best is not none }
+
+pub fn Book.new() -> Book { Book {} }
+
+pub fn Book.days(self, class_number: Int) -> Diary? { @entries.get(class_number)?.days }
+
+pub fn Book.best(self, class_number: Int) -> Outcome? { @entries.get(class_number)?.best }
+
+// Returns the numbers of the classes, with the most recently changed first.
+pub fn Book.classes(self) -> List<Int> { @entries.keys().reversed() }
+
+// Returns the class whose unfinished term was changed last.
+pub fn Book.latest_unfinished(self) -> Int? {
+  @classes().first_where(number => @days(number) is not none)
+}
+
+pub fn Book.classes_beaten(self) -> Int {
+  @entries.count(
+    (_, entry) => entry.best is some(best) and best.standing(entry.score_to_beat) is :beat
+  )
+}
+
+// Replaces the class's unfinished term. With none, it drops it.
+pub fn Book.keep_term(edit self, class_number: Int, score_to_beat: Int, days: Diary?) {
+  @put(class_number, Entry { score_to_beat, days, best: @best(class_number) })
+}
+
+// Ends the class's unfinished term, and returns whether it's the new best.
+pub fn Book.finish_term(
+  edit self,
+  class_number: Int,
+  score_to_beat: Int,
+  outcome: Outcome,
+) -> Bool {
+  earlier = @best(class_number)
+  is_new_best = earlier is not some(best) or outcome.is_better_than(best)
+  @put(class_number, Entry {
+    score_to_beat,
+    days: none,
+    best: if is_new_best { outcome } else { earlier },
+  })
+
+  is_new_best
+}
+
+fn Book.put(edit self, class_number: Int, take entry: Entry) {
+  @entries.retain((number, _) => number != class_number)
+  if entry.days is not none or entry.best is not none { @entries[class_number] = entry }
+}
