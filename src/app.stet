@@ -1,4 +1,4 @@
-// The state of the interface, and what the player can do to it. It knows nothing about the screen.
+// The term that's open, and what the player can do to it. It knows nothing about the screen.
 import ./class { PupilId, class_size, register }
 import ./diary { Diary }
 import ./score
@@ -18,8 +18,6 @@ pub type App {
   pub readonly skill: Skill,
   // Which of `leaders` is highlighted.
   pub readonly choice: Size = 0,
-  pub is_guide_open: Bool = false,
-  pub is_confirming_quit: Bool = false,
 }
   // The past has every earlier day, and teaching each one gave the morning after it.
   claim @past.size == @term.day - 1

@@ -6,8 +6,8 @@ import io
 import screen_io { ScreenIo }
 import terminal
 import extra/term_ui as ui
-import ./app { App }
-import ./class
+import ./book { Book }
+import ./game { Game }
 import ./view
 
 // Teach twelve pupils for a term in a one-room school.
@@ -21,9 +21,9 @@ Options is cli.Cli { class as "--class NUMBER" }
 const time_to_stop = 5s
 
 // Takes over the terminal, runs the view until it ends, and then puts the terminal back.
-fn run_on_screen(edit app: App) -> ui.Ending {
+fn run_on_screen(edit game: Game) -> ui.Ending {
   (ending, received) = terminal.full_screen(time_to_stop, screen => with ScreenIo = screen.io() {
-    ui.run(edit app, (edit draft, edit provider) => with ui.View = edit provider {
+    ui.run(edit game, (edit draft, edit provider) => with ui.View = edit provider {
       view.show(edit draft)
     })
   })
@@ -35,9 +35,8 @@ fn run_on_screen(edit app: App) -> ui.Ending {
 
 fn main() -> u8 {
   options = cli.read<Options>("one-teacher") catch e { return cli.report(e) }
-  var app = App.new(options.class else class.random_number())
-  app.is_guide_open = true
-  ending = run_on_screen(edit app) catch e {
+  var game = Game.new(Book.new(), options.class)
+  ending = run_on_screen(edit game) catch e {
     return io.report(1, "one-teacher: can't use the terminal: {e}")
   }
 

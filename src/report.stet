@@ -2,6 +2,7 @@
 import extra/tui { Frame, Style }
 import ./app { App }
 import ./class { PupilId, class_size, register }
+import ./game { Game }
 import ./ink
 import ./knowledge { Mastery }
 import ./score
@@ -10,13 +11,15 @@ import ./skills { Skill }
 const heading_row = 2
 const first_pupil_row = 3
 const summary_row = 17
+const best_row = 21
 const gain_column = 45
 const helped_column = 68
 
 // The verdict names this many of those who were left behind, and counts the rest.
 const most_named = 3
 
-pub fn draw(edit frame: Frame, app: App) {
+pub fn draw(edit frame: Frame, game: Game) {
+  app = game.app
   frame.put(1, 0, "End-of-term report", ink.gold)
   frame.append(" · class {app.class_number}", ink.plain)
   frame.put(
@@ -36,6 +39,22 @@ pub fn draw(edit frame: Frame, app: App) {
     ink.faint,
   )
   draw_summary(edit frame, app, gained)
+  draw_best(edit frame, game)
+}
+
+fn draw_best(edit frame: Frame, game: Game) {
+  if game.is_new_best {
+    frame.put(1, best_row, "New best for this class.", ink.good)
+  } else {
+    best = game.book.best(game.app.class_number) else panic("a finished term leaves a best")
+    standing = best.standing(game.app.score_to_beat)
+    frame.put(
+      1,
+      best_row,
+      "Your best for this class is still {best.score} ({standing}).",
+      ink.plain,
+    )
+  }
 }
 
 fn draw_pupil(edit frame: Frame, app: App, pupil: PupilId, gained: score.Gains) {

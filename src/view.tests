@@ -1,18 +1,28 @@
 // A Session runs the view with no terminal.
 import ./app { sample_app }
+import ./book { Book }
 import ./class { PupilId }
+import ./game { game_around }
 import ./score
 import ./skills
 import ./substitute
 
-fn render(edit session: ui.Session, edit app: App) -> Frame {
-  session.render((edit provider) => with ui.View = edit provider { show(edit app) })
+fn render(edit session: ui.Session, edit game: Game) -> Frame {
+  session.render((edit provider) => with ui.View = edit provider { show(edit game) })
 }
 
-fn press(edit app: App, keys: Str, size: (Int, Int) = (80, 24)) -> Frame {
+fn play(edit game: Game, keys: Str, size: (Int, Int) = (80, 24)) -> Frame {
   var session = ui.Session.new(size)
   session.send_keys(keys)
-  render(edit session, edit app)
+  render(edit session, edit game)
+}
+
+// This is for the tests that are about one term, and not about the book.
+fn press(edit app: App, keys: Str, size: (Int, Int) = (80, 24)) -> Frame {
+  var game = game_around(app)
+  frame = play(edit game, keys, size)
+  app = game.app
+  frame
 }
 
 // Returns the text on the screen after these keys, with each run of spaces cut to one.
@@ -58,12 +68,12 @@ test "the game waits while the terminal is too small to show it" {
 }
 
 test "the keys work again as soon as the terminal is large enough" {
-  var app = sample_app(), session = ui.Session.new((100, 15))
+  var game = game_around(sample_app()), session = ui.Session.new((100, 15))
   session.send_keys("ttt")
-  _ = render(edit session, edit app)
+  _ = render(edit session, edit game)
   session.resize((80, 24))
   session.send_keys("t")
-  expect render(edit session, edit app).text().contains("Day 2 of 12")
+  expect render(edit session, edit game).text().contains("Day 2 of 12")
 }
 
 test "q's question shows in a terminal that's too small for the game" {
@@ -188,13 +198,13 @@ test "the term ends with a report on everyone" {
 }
 
 test "the report ignores the morning's keys, and r and n begin another term" {
-  var app = App.new(-5)
-  report_text = press(edit app, "t".repeat(12)).text()
-  expect press(edit app, "tj\rx").text() == report_text
-  _ = press(edit app, "r")
-  expect app == App.new(-5)
-  _ = press(edit app, "t".repeat(12) + "n")
-  expect app.class_number != -5 and app == App.new(app.class_number)
+  var game = game_around(App.new(-5))
+  report_text = play(edit game, "t".repeat(12)).text()
+  expect play(edit game, "tj\rx").text() == report_text
+  _ = play(edit game, "r")
+  expect game.app == App.new(-5)
+  _ = play(edit game, "t".repeat(12) + "n")
+  expect game.app.class_number != -5 and game.app == App.new(game.app.class_number)
 }
 
 test "leaving every morning to the substitute ties the score to beat" {
@@ -223,9 +233,9 @@ test "the guide covers the morning, which waits unchanged" {
 }
 
 fn quits_after(keys: Str) -> Bool {
-  var app = sample_app(), session = ui.Session.new((80, 24))
+  var game = game_around(sample_app()), session = ui.Session.new((80, 24))
   session.send_keys(keys)
-  _ = render(edit session, edit app)
+  _ = render(edit session, edit game)
   session.has_quit()
 }
 
@@ -241,12 +251,13 @@ test "any keys keep one past morning for each day, and highlight a leader who is
   choices: List<u8>,
 ) {
   set_time_limit(120s)
-  var app = sample_app(), session = ui.Session.new((80, 24))
-  _ = render(edit session, edit app)
+  var game = game_around(sample_app()), session = ui.Session.new((80, 24))
+  _ = render(edit session, edit game)
   for choice in choices {
     events = session.active_events()
     session.send_event(events[choice % events.size])
-    _ = render(edit session, edit app)
+    _ = render(edit session, edit game)
+    app = game.app
     expect app.past.size == app.term.day - 1
     expect app.choice == 0 or app.choice < app.leaders().size
   }
@@ -267,24 +278,24 @@ test "in any window, a key's effect can be seen, and a term is lost only after a
   steps: List<Step>,
 ) {
   set_time_limit(120s)
-  var app = sample_app(), session = ui.Session.new(window.size)
-  _ = press(edit app, each("?", "\r", "t".repeat(12)))
-  var screen = render(edit session, edit app).text()
+  var game = game_around(sample_app()), session = ui.Session.new(window.size)
+  _ = play(edit game, each("?", "\r", "t".repeat(12)))
+  var screen = render(edit session, edit game).text()
   for step in steps.first_items(30) {
-    (app_before, screen_before) = (app, screen)
+    (game_before, screen_before) = (game, screen)
     events = session.active_events()
     match step {
       :key(choice) => session.send_event(events[choice % events.size])
       :resize(other) => session.resize(other.size)
     }
 
-    screen = render(edit session, edit app).text()
+    screen = render(edit session, edit game).text()
     if session.has_quit() {
-      expect not app.has_unfinished_term() or screen_before.contains("(y/n)")
+      expect not game.app.has_unfinished_term() or screen_before.contains("(y/n)")
       return
     }
 
-    expect app == app_before or screen != screen_before
+    expect game == game_before or screen != screen_before
   }
 }
 
@@ -528,4 +539,34 @@ test "each mark in the report follows from what the register showed on the term'
       expect marks[index] == expected
     }
   }
+}
+
+// Returns a game on an empty book, after the page of rules.
+fn new_game(class_number: Int) -> Game {
+  var game = Game.new(Book.new(), class_number)
+  _ = play(edit game, "\r")
+  game
+}
+
+const usual_term = "st".repeat(12)
+
+// In class 7 this frees Chaska on day 2, which scores 22 and leaves Pablo behind.
+const term_without_chaska = "stsxt" + "st".repeat(10)
+
+fn best_line(report_frame: Frame) -> Text { report_frame.text().lines()[21].trim() }
+
+test "a higher score that left a child behind doesn't displace the best" {
+  var game = new_game(7)
+  expect best_line(play(edit game, usual_term)) == "New best for this class."
+  second = play(edit game, "r" + term_without_chaska)
+  expect second.text().contains("Score 22,") and second.text().contains("floor: Pablo.")
+  expect best_line(second) == "Your best for this class is still 21 (matched)."
+}
+
+test "a lower score that left nobody behind is a new best, and a tie isn't" {
+  var game = new_game(7)
+  expect best_line(play(edit game, term_without_chaska)) == "New best for this class."
+  expect best_line(play(edit game, "r" + usual_term)) == "New best for this class."
+  expect best_line(play(edit game, each("r" + usual_term, "ut")))
+    == "Your best for this class is still 21 (matched)."
 }

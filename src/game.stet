@@ -1,0 +1,73 @@
+// All that the interface holds: the term that's open, and the book, which follows every move in it.
+import ./app { App }
+import ./book { Book, Outcome }
+import ./class
+import ./score
+
+pub type Page = term | guide
+
+pub type Move =
+  | move_cursor(columns: Int, rows: Int)
+  | choose_next_leader
+  | seat
+  | unseat
+  | seat_the_rest
+  | teach
+  | undo_day
+
+pub type Game {
+  pub readonly app: App,
+  pub readonly book: Book,
+  // Whether the term that's at its report became its class's best.
+  pub readonly is_new_best: Bool = false,
+  pub page: Page = :term,
+  pub is_confirming_quit: Bool = false,
+}
+
+pub fn Game.new(take book: Book, class_number: Int?) -> Game {
+  number = class_number else book.latest_unfinished() else class.random_number()
+  Game {
+    app: take_up(book, number),
+    page: if book.entries.is_empty() { :guide } else { :term },
+    book,
+  }
+}
+
+fn take_up(book: Book, class_number: Int) -> App {
+  days = book.days(class_number) else return App.new(class_number)
+  App.resume(class_number, days) catch _ { panic("the book holds only terms that the rules allow") }
+}
+
+// Takes up this class's unfinished term, or else begins day 1.
+pub fn Game.open(edit self, class_number: Int) {
+  @app = take_up(@book, class_number)
+  @page = :term
+}
+
+pub fn Game.play(edit self, move: Move) {
+  proved require move is :undo_day or not @app.term.is_over()
+
+  match move {
+    :move_cursor(columns, rows) => @app.move_cursor(columns, rows)
+    :choose_next_leader => @app.choose_next_leader()
+    :seat => @app.seat()
+    :unseat => @app.unseat()
+    :seat_the_rest => @app.seat_the_rest()
+    :teach => @app.teach()
+    :undo_day => @app.undo_day()
+  }
+
+  days = @app.diary()
+  if @app.term.is_over() {
+    @is_new_best = @book.finish_term(@app.class_number, @app.score_to_beat, outcome_of(@app))
+  } else if days != @book.days(@app.class_number) {
+    @book.keep_term(@app.class_number, @app.score_to_beat, days)
+  }
+}
+
+fn outcome_of(app: App) -> Outcome {
+  Outcome {
+    score: score.of(app.term),
+    left_behind: score.under_floor(score.gains(app.term), app.floor).size,
+  }
+}
