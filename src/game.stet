@@ -4,7 +4,7 @@ import ./book { Book, Outcome }
 import ./class
 import ./score
 
-pub type Page = term | guide
+pub type Page = term | guide | book | drop_question
 
 pub type Move =
   | move_cursor(columns: Int, rows: Int)
@@ -20,6 +20,8 @@ pub type Game {
   pub readonly book: Book,
   // Whether the term that's at its report became its class's best.
   pub readonly is_new_best: Bool = false,
+  // The row that's chosen on the book's page.
+  pub readonly chosen_row: Size = 0,
   pub page: Page = :term,
   pub is_confirming_quit: Bool = false,
 }
@@ -70,4 +72,27 @@ fn outcome_of(app: App) -> Outcome {
     score: score.of(app.term),
     left_behind: score.under_floor(score.gains(app.term), app.floor).size,
   }
+}
+
+pub fn Game.show_book(edit self) {
+  @page = :book
+  @chosen_row = 0
+}
+
+// Returns none if the book is empty.
+pub fn Game.chosen_class(self) -> Int? { @book.classes().get(@chosen_row) }
+
+// The choice stops at each end of the list.
+pub fn Game.choose_row(edit self, row: Int) {
+  @chosen_row = row.clamp(0, max(@book.entries.size - 1, 0))
+}
+
+// Drops this class's unfinished term, if it has one.
+pub fn Game.drop_term(edit self, class_number: Int) {
+  if @book.days(class_number) is none { return }
+  @book.keep_term(class_number, @book.entries[class_number].score_to_beat, none)
+  if class_number == @app.class_number { @app = App.new(class_number) }
+
+  // If the class has a best, its row has moved to the top, and the choice follows it.
+  @choose_row(@book.classes().find(class_number) else @chosen_row)
 }

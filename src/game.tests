@@ -1,6 +1,7 @@
 import ./book { idle_term }
 
-// Returns a game that's in the middle of this term, and has nothing else in its book.
+// Returns a game that's in the middle of this term, and has nothing else in its book. A
+// hand-made class can't be opened again from there, since its number deals other children.
 pub fn game_around(take app: App) -> Game {
   var book = Book.new()
   book.keep_term(app.class_number, app.score_to_beat, app.diary())

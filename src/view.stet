@@ -6,19 +6,37 @@ import ./class
 import ./game { Game }
 import ./guide
 import ./ink
+import ./listing
 import ./morning
 import ./report
 
 const guide_keys = [("Enter", "to the classroom"), ("q", "quit")]
-const report_keys = [("r", "same class again"), ("n", "new class"), ("u", "undo"), ("q", "quit")]
+
+const report_keys = [
+  ("r", "same class again"),
+  ("n", "new class"),
+  ("u", "undo"),
+  ("b", "book"),
+  ("q", "quit"),
+]
+
+const book_keys = [
+  ("↑↓", "choose"),
+  ("Enter", "open"),
+  ("n", "new class"),
+  ("d", "drop term"),
+  ("b", "back"),
+  ("q", "quit"),
+]
 
 const morning_keys = [
   ("Enter", "seat"),
   ("Tab", "who"),
   ("x", "free"),
-  ("s", "seat rest"),
+  ("s", "fill"),
   ("t", "teach"),
-  ("u", "undo day"),
+  ("u", "undo"),
+  ("b", "book"),
   ("?", "help"),
   ("q", "quit"),
 ]
@@ -28,8 +46,10 @@ const quit_question = "Quit and lose this term? (y/n)"
 // This runs again after every key, so change the state only inside a handler, such as
 // `if ui.is_pressed(…)`.
 pub fn show(edit game: Game) {
-  // No key begins another term while this one is still being played.
-  claim if not (old game).app.term.is_over() { App.new never called }
+  // Away from the book's page, no key begins another term while this one is still being played.
+  claim if not (old game).app.term.is_over() and (old game).page is :term | :guide {
+    App.new never called
+  }
 
   var has_room = false
   ui.with_size((columns, rows) => {
@@ -66,18 +86,24 @@ fn handle_quitting_keys(edit game: Game) {
 }
 
 fn handle_keys(edit game: Game) {
-  if game.page is :guide {
-    handle_guide_keys(edit game)
-  } else {
-    if game.app.term.is_over() {
-      handle_report_keys(edit game)
-    } else {
-      handle_morning_keys(edit game)
-    }
-
-    if is_typed('u') { game.play(:undo_day) }
-    if is_typed('?') { game.page = :guide }
+  match game.page {
+    :term => handle_term_keys(edit game)
+    :guide => handle_guide_keys(edit game)
+    :book => handle_book_keys(edit game)
+    :drop_question => handle_dropping_keys(edit game)
   }
+}
+
+fn handle_term_keys(edit game: Game) {
+  if game.app.term.is_over() {
+    handle_report_keys(edit game)
+  } else {
+    handle_morning_keys(edit game)
+  }
+
+  if is_typed('u') { game.play(:undo_day) }
+  if is_typed('b') { game.show_book() }
+  if is_typed('?') { game.page = :guide }
 }
 
 fn handle_guide_keys(edit game: Game) {
@@ -105,6 +131,31 @@ fn handle_report_keys(edit game: Game) {
   if is_typed('n') { game.open(class.random_number()) }
 }
 
+fn handle_book_keys(edit game: Game) {
+  if ui.is_pressed(:up) or is_typed('k') { game.choose_row(game.chosen_row - 1) }
+  if ui.is_pressed(:down) or is_typed('j') { game.choose_row(game.chosen_row + 1) }
+  if game.chosen_class() is some(number) {
+    if ui.is_pressed(:enter) { game.open(number) }
+    if game.book.days(number) is not none and is_typed('d') { game.page = :drop_question }
+  }
+
+  if is_typed('n') { game.open(class.random_number()) }
+  if is_typed('b') or ui.is_pressed(:escape) { game.page = :term }
+}
+
+fn handle_dropping_keys(edit game: Game) {
+  if is_typed('y') {
+    game.drop_term(class_to_drop(game))
+    game.page = :book
+  }
+
+  if is_typed('n') or ui.is_pressed(:escape) { game.page = :book }
+}
+
+fn class_to_drop(game: Game) -> Int {
+  game.chosen_class() else panic("d asks only if a class is chosen")
+}
+
 fn show_small_notice(game: Game) {
   if game.is_confirming_quit {
     ui.text(quit_question, style: ink.bad)
@@ -121,20 +172,34 @@ fn draw_centered(edit frame: Frame, game: Game) {
 }
 
 fn draw_page(edit page: Frame, game: Game) {
-  if game.page is :guide {
-    guide.draw(edit page)
-    draw_keys(edit page, guide_keys)
-  } else if game.app.term.is_over() {
-    report.draw(edit page, game)
-    draw_keys(edit page, report_keys)
-  } else {
-    morning.draw(edit page, game.app)
-    draw_keys(edit page, morning_keys)
+  match game.page {
+    :term if game.app.term.is_over() => {
+      report.draw(edit page, game)
+      draw_keys(edit page, report_keys)
+    }
+    :term => {
+      morning.draw(edit page, game.app)
+      draw_keys(edit page, morning_keys)
+    }
+    :guide => {
+      guide.draw(edit page)
+      draw_keys(edit page, guide_keys)
+    }
+    :book => {
+      listing.draw(edit page, game)
+      draw_keys(edit page, book_keys)
+    }
+    :drop_question => {
+      listing.draw(edit page, game)
+      draw_question(edit page, "Drop the unfinished term of class {class_to_drop(game)}? (y/n)")
+    }
   }
 
-  if game.is_confirming_quit {
-    page.put(1, ink.rows - 1, quit_question.pad_end(ink.columns), ink.bad)
-  }
+  if game.is_confirming_quit { draw_question(edit page, quit_question) }
+}
+
+fn draw_question(edit page: Frame, question: Str) {
+  page.put(1, ink.rows - 1, question.pad_end(ink.columns), ink.bad)
 }
 
 fn draw_keys(edit page: Frame, keys: [(Str, Str)]) {

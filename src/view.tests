@@ -248,10 +248,11 @@ test "q asks first only if a term would be lost" {
 
 // A Session doesn't hide a panic as the real loop does, so this would find one.
 test "any keys keep one past morning for each day, and highlight a leader who is on offer" (
+  number: Int,
   choices: List<u8>,
 ) {
   set_time_limit(120s)
-  var game = game_around(sample_app()), session = ui.Session.new((80, 24))
+  var game = game_around(App.new(number)), session = ui.Session.new((80, 24))
   _ = render(edit session, edit game)
   for choice in choices {
     events = session.active_events()
@@ -278,7 +279,7 @@ test "in any window, a key's effect can be seen, and a term is lost only after a
   steps: List<Step>,
 ) {
   set_time_limit(120s)
-  var game = game_around(sample_app()), session = ui.Session.new(window.size)
+  var game = game_around(App.new(1)), session = ui.Session.new(window.size)
   _ = play(edit game, each("?", "\r", "t".repeat(12)))
   var screen = render(edit session, edit game).text()
   for step in steps.first_items(30) {
@@ -553,6 +554,14 @@ const usual_term = "st".repeat(12)
 // In class 7 this frees Chaska on day 2, which scores 22 and leaves Pablo behind.
 const term_without_chaska = "stsxt" + "st".repeat(10)
 
+// Returns the rows of the book's page, with each run of spaces cut to one.
+pub fn book_rows(frame: Frame) -> List<Text> {
+  screen = frame.text()
+  expect screen.contains("The school book")
+  rows = screen.lines()[3..21].filter(line => not line.is_blank())
+  rows.map(line => line.words().list().join(" "))
+}
+
 fn best_line(report_frame: Frame) -> Text { report_frame.text().lines()[21].trim() }
 
 test "a higher score that left a child behind doesn't displace the best" {
@@ -561,6 +570,7 @@ test "a higher score that left a child behind doesn't displace the best" {
   second = play(edit game, "r" + term_without_chaska)
   expect second.text().contains("Score 22,") and second.text().contains("floor: Pablo.")
   expect best_line(second) == "Your best for this class is still 21 (matched)."
+  expect book_rows(play(edit game, "b")) == ["▸ 7 21 21 matched"]
 }
 
 test "a lower score that left nobody behind is a new best, and a tie isn't" {
@@ -569,4 +579,82 @@ test "a lower score that left nobody behind is a new best, and a tie isn't" {
   expect best_line(play(edit game, "r" + usual_term)) == "New best for this class."
   expect best_line(play(edit game, each("r" + usual_term, "ut")))
     == "Your best for this class is still 21 (matched)."
+}
+
+test "with as many left behind, the higher score is the best, and the class isn't beaten" {
+  var game = new_game(7)
+  expect book_rows(play(edit game, "st".repeat(11) + "tb")) == ["▸ 7 21 16 1 left behind"]
+  page = play(edit game, "br" + term_without_chaska + "b")
+  expect book_rows(page) == ["▸ 7 21 22 1 left behind"]
+  expect page.text().contains("Classes beaten: 0")
+}
+
+test "the classroom and the report list b, and b or Escape comes back to them" {
+  var game = new_game(7)
+  before = play(edit game, each("", "sts", usual_term)).text()
+  keys = before.lines()[23].trim()
+  expect keys.contains("b book") and keys.ends_with("q quit")
+  book = game.book
+  expect play(edit game, "bjktsxur").text().contains("The school book")
+  expect play(edit game, each("b", "\x1b")).text() == before and game.book == book
+}
+
+test "an empty book says so, and has nothing to open or drop" {
+  var game = new_game(7)
+  page = play(edit game, "b").text()
+  expect page.contains("No classes yet") and page.contains("Classes beaten: 0")
+  expect play(edit game, "jk\rdy").text() == page
+}
+
+test "the list scrolls, and Enter opens the chosen class" {
+  var game = new_game(1)
+  for number in 1..=30 {
+    game.open(number)
+    _ = play(edit game, "st")
+  }
+
+  (up, down) = each(("k", "j"), ("\x1b[A", "\x1b[B"))
+  expect book_rows(play(edit game, "b" + up))[0].starts_with("▸ 30 2 ")
+  for number in reverse 1..30 {
+    rows = book_rows(play(edit game, down))
+    expect rows.size == 18 and rows.count(row => row.starts_with("▸ {number} 2 ")) == 1
+  }
+
+  expect book_rows(play(edit game, down + up))[16].starts_with("▸ 2 2 ")
+  screen = play(edit game, down + "\r").text()
+  expect screen.contains("Class 1 ") and screen.contains("Day 2 of 12")
+}
+
+test "n opens a random class, and the term that was left stays in the book" {
+  var game = new_game(-5)
+  left = play(edit game, "sts").text()
+  expect play(edit game, "bn").text().contains("Day 1 of 12") and game.app.class_number != -5
+  expect game.book.classes() == [-5] and play(edit game, "b\r").text() == left
+}
+
+test "d asks, and then drops the chosen term and no other" {
+  var game = new_game(7)
+  _ = play(edit game, "stst")
+  game.open(2)
+  playing = play(edit game, "st").text()
+  page = play(edit game, "bj").text()
+  expect play(edit game, "dk\rb").text().contains("Drop the unfinished term of class 7? (y/n)")
+  expect play(edit game, each("n", "\x1b")).text() == page
+  expect book_rows(play(edit game, "dy")) == ["▸ 2 2 21"]
+  expect play(edit game, "b").text() == playing
+}
+
+test "a class that keeps its best after a drop stays chosen, and d then does nothing" {
+  var game = new_game(7)
+  _ = play(edit game, usual_term + "u")
+  game.open(2)
+  page = play(edit game, "stbjdy")
+  expect book_rows(page) == ["▸ 7 21 21 matched", "2 2 21"]
+  expect play(edit game, "d").text() == page.text()
+}
+
+test "the widest row fits" {
+  var game = new_game(Int.min_value())
+  [row] = book_rows(play(edit game, "t".repeat(12) + "ub")) else panic("there's one class")
+  expect row.starts_with("▸ -9223372036854775808 12 ") and row.ends_with(" 12 left behind")
 }
