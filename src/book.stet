@@ -1,4 +1,6 @@
 // The school book, which holds each class's unfinished term and its best result.
+import bytes { Bytes }
+import crc
 import ./class { class_size }
 import ./diary { Diary }
 
@@ -42,6 +44,8 @@ pub data Entry { score_to_beat: Int, days: Diary?, best: Outcome? }
 // The entries go by class number, and the one that was changed last comes last.
 pub type Book { pub readonly entries: Map<Int, Entry> = Map() }
   claim every _, entry in @entries { entry.days is not none or entry.best is not none }
+
+Book is Bytes { is_saved = true }
 
 pub fn Book.new() -> Book { Book {} }
 
@@ -89,4 +93,28 @@ pub fn Book.finish_term(
 fn Book.put(edit self, class_number: Int, take entry: Entry) {
   @entries.retain((number, _) => number != class_number)
   if entry.days is not none or entry.best is not none { @entries[class_number] = entry }
+}
+
+pub table Flaw   | message: LogLine {
+  damaged        | "is damaged"
+  forbidden_term | "holds a term that the rules don't allow"
+}
+
+// A checksum comes first, since a changed byte could otherwise pass for another score or class.
+pub fn Book.to_bytes(self) -> List<u8> {
+  contents = bytes.encode(self)
+  concat([crc.crc32(0, contents).be_bytes(), contents])
+}
+
+pub fn Book.from_bytes(saved: [u8]) -> Book {
+  checksum = saved.be32(0) else fail Flaw.damaged
+  if checksum != crc.crc32(0, saved[4..]) { fail Flaw.damaged }
+  book = bytes.try_decode<Book>(saved[4..]) else fail Flaw.damaged
+  for number, entry in book.entries {
+    if entry.days is some(days) {
+      _ = diary.replay(class.deal(number), days) catch _ { fail Flaw.forbidden_term }
+    }
+  }
+
+  book
 }

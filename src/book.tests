@@ -1,3 +1,5 @@
+import ./app { App }
+import ./classroom { from_teacher }
 import ./diary { circles }
 
 // Returns a term on this day, in which nobody has ever been seated.
@@ -39,4 +41,43 @@ test "dropping a term keeps its class in the book only if it has a best" {
   for number in [1, 2] { book.keep_term(number, 21, none) }
   expect book.classes() == [1, 3]
   expect book.days(1) is none and book.best(1) == ended(21, 0) and book.days(3) == idle_term(4)
+}
+
+fn sample_book() -> Book {
+  var book = Book.new(), app = App.new(7)
+  app.seat_the_rest()
+  app.teach()
+  app.seat()
+  _ = book.finish_term(7, 21, ended(-3, 12))
+  _ = book.finish_term(2, 21, ended(22, 0))
+  book.keep_term(7, 21, app.diary())
+  book.keep_term(-5, 19, idle_term(2))
+  book
+}
+
+test "a book reads back as it was, in the same order" {
+  book = each(Book.new(), sample_book())
+  again = Book.from_bytes(book.to_bytes())
+  expect again == book and again.classes() == book.classes()
+}
+
+test "a book that's cut short anywhere, or has any byte changed, is damaged" {
+  saved = sample_book().to_bytes()
+  for at, byte in saved {
+    expect Book.from_bytes(saved[..at]) fails :damaged
+    var changed = copy saved
+    changed[at] = byte ^ 1
+    expect Book.from_bytes(changed) fails :damaged
+  }
+}
+
+// Returns a sound book in which the youngest child of class 7 learns Accounts on day 3.
+pub fn forbidden_book() -> Book {
+  var book = sample_book()
+  book.keep_term(7, 21, [circles([]), circles([]), circles([(11, from_teacher(:accounts))])])
+  book
+}
+
+test "a book that holds a term against the rules is refused" {
+  expect Book.from_bytes(forbidden_book().to_bytes()) fails :forbidden_term
 }

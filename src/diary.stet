@@ -3,8 +3,10 @@
 import ./class { Class }
 import ./term { Seats, Term, term_days }
 
-// The circles of each morning so far, with today's last.
-pub type Diary = List<Seats> where 1 <= it.size <= term_days
+// The circles of each morning so far, with today's last. A term that's on day 1 with nobody seated
+// hasn't begun, so it has no diary.
+pub type Diary = List<Seats>
+  where 1 <= it.size <= term_days and (it.size > 1 or it[0].any(seat => seat is not none))
 
 // Plays the term again by the game's own moves, and returns each of its mornings. It fails if the
 // rules refuse any seat.
