@@ -1,4 +1,4 @@
-// one-teacher [--class NUMBER]
+// one-teacher [--class NUMBER] [--book FOLDER]
 //
 // Runs the game on the terminal until the player quits.
 import cli
@@ -6,25 +6,35 @@ import io
 import screen_io { ScreenIo }
 import terminal
 import extra/term_ui as ui
-import ./book { Book }
+import ./book
 import ./game { Game }
+import ./shelf { Shelf }
 import ./view
 
 // Teach twelve pupils for a term in a one-room school.
 data Options {
-  class: Int?,  // play the class with this number, and not a random one
+  class: Int?,      // play the class with this number, and not the last unfinished or a random one
+  book: cli.File?,  // keep the school book in this folder, and not the usual one
 }
 
-Options is cli.Cli { class as "--class NUMBER" }
+Options is cli.Cli { class as "--class NUMBER", book as "--book FOLDER" }
 
 // How long the program has to finish after a signal such as SIGTERM.
 const time_to_stop = 5s
 
+// A save that fails isn't tried again until the next change.
+fn save_changes(edit game: Game, shelf: Shelf) {
+  if game.saving is not :pending { return }
+  game.saving = :saved
+  shelf.save(game.book) catch _ { game.saving = :failed }
+}
+
 // Takes over the terminal, runs the view until it ends, and then puts the terminal back.
-fn run_on_screen(edit game: Game) -> ui.Ending {
+fn run_on_screen(edit game: Game, shelf: Shelf) -> ui.Ending {
   (ending, received) = terminal.full_screen(time_to_stop, screen => with ScreenIo = screen.io() {
     ui.run(edit game, (edit draft, edit provider) => with ui.View = edit provider {
       view.show(edit draft)
+      save_changes(edit draft, shelf)  // The screen isn't painted until this has returned.
     })
   })
 
@@ -33,10 +43,23 @@ fn run_on_screen(edit game: Game) -> ui.Ending {
   ending
 }
 
-fn main() -> u8 {
+pub fn main() -> u8 {
   options = cli.read<Options>("one-teacher") catch e { return cli.report(e) }
-  var game = Game.new(Book.new(), options.class)
-  ending = run_on_screen(edit game) catch e {
+  folder = options.book?.path()
+    else shelf.usual_folder()
+    else return io.report(1, "one-teacher: there's no home folder for the book, so give --book")
+  book_shelf = Shelf.new(folder)
+  saved = book_shelf.load() catch e {
+    problem: LogLine = match e {
+      io.Error(error) => "can't be read: {error.reason}"
+      book.Flaw(flaw) => flaw.message
+    }
+
+    return io.report(1, "one-teacher: the book in {folder.display()} {problem}")
+  }
+
+  var game = Game.new(saved, options.class)
+  ending = run_on_screen(edit game, book_shelf) catch e {
     return io.report(1, "one-teacher: can't use the terminal: {e}")
   }
 

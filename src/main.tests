@@ -1,9 +1,16 @@
 // These tests run the real main on a fake terminal. Time is simulated, so waiting takes no time.
 import sockets { FakeSignals }
-import system { FakeEnv, FakeLog, FakeStdin, FakeStdout }
+import system { FakeDisk, FakeEnv, FakeLog, FakeStdin, FakeStdout }
 import unix { FakeTerminal }
 
-with Env = FakeEnv.new(),
+fn with_home() -> FakeEnv {
+  var env = FakeEnv.new()
+  env.vars["HOME"] = "/home/ana"
+  env
+}
+
+with Env = with_home(),
+  Fs, Disk, FileInfo, FileControl = FakeDisk.new(),
   Log = FakeLog.new(),
   Signals = FakeSignals.new(),
   Stdin = FakeStdin { input: [], stays_open: true },
@@ -48,4 +55,22 @@ test "the terminal is put back after SIGTERM" {
 test "it says so if there's no terminal" {
   Terminal.attached = false
   expect main() == 1 and Log.lines.any(line => line.contains("can't use the terminal"))
+}
+
+test "the book is in the user's folder for data, unless --book names another" {
+  run_as_written()
+  (variable, arguments, file): (Str, List<Text>, Str) = each(
+    ("UNRELATED", [], "/home/ana/.local/share/one-teacher/book"),
+    ("XDG_DATA_HOME", [], "/data/one-teacher/book"),
+    ("XDG_DATA_HOME", ["--book", "/new/folder"], "/new/folder/book"),
+  )
+  Env.vars[variable] = "/data"
+  Env.arguments = arguments
+  Stdin.after(1s, "\rtq")
+  expect main() == 0 and Fs.files.keys() == ["{file}"]
+}
+
+test "with no home folder, it asks for --book" {
+  Env.vars.clear()
+  expect main() == 1 and Log.lines.any(line => line.contains("--book"))
 }

@@ -41,7 +41,8 @@ const morning_keys = [
   ("q", "quit"),
 ]
 
-const quit_question = "Quit and lose this term? (y/n)"
+const quit_question = "Quit and lose the unsaved changes? (y/n)"
+const unsaved_notice = "Not saved"
 
 // This runs again after every key, so change the state only inside a handler, such as
 // `if ui.is_pressed(…)`.
@@ -69,7 +70,7 @@ pub fn show(edit game: Game) {
   // The game waits while the player can't see it.
   if has_room { handle_keys(edit game) }
   if is_typed('q') {
-    if game.app.has_unfinished_term() { game.is_confirming_quit = true } else { ui.quit() }
+    if game.saving is :failed { game.is_confirming_quit = true } else { ui.quit() }
   }
 }
 
@@ -157,6 +158,7 @@ fn class_to_drop(game: Game) -> Int {
 }
 
 fn show_small_notice(game: Game) {
+  if game.saving is :failed { ui.text(unsaved_notice, style: ink.bad) }
   if game.is_confirming_quit {
     ui.text(quit_question, style: ink.bad)
   } else {
@@ -193,6 +195,11 @@ fn draw_page(edit page: Frame, game: Game) {
       listing.draw(edit page, game)
       draw_question(edit page, "Drop the unfinished term of class {class_to_drop(game)}? (y/n)")
     }
+  }
+
+  // Every page leaves this corner free.
+  if game.saving is :failed {
+    page.put(ink.columns - unsaved_notice.size - 1, ink.rows - 2, unsaved_notice, ink.bad)
   }
 
   if game.is_confirming_quit { draw_question(edit page, quit_question) }

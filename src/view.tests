@@ -2,7 +2,7 @@
 import ./app { sample_app }
 import ./book { Book }
 import ./class { PupilId }
-import ./game { game_around }
+import ./game { Saving, game_around }
 import ./score
 import ./skills
 import ./substitute
@@ -77,9 +77,9 @@ test "the keys work again as soon as the terminal is large enough" {
 }
 
 test "q's question shows in a terminal that's too small for the game" {
-  var app = sample_app()
-  _ = press(edit app, "t")
-  expect press(edit app, "q", (100, 15)).text().contains("Quit and lose this term? (y/n)")
+  var game = unsaved_game("t")
+  expect play(edit game, "", (100, 15)).text().contains("Not saved")
+  expect play(edit game, "q", (100, 15)).text().contains("Quit and lose the unsaved changes? (y/n)")
 }
 
 test "the panel says who can give a lesson, and why the others can't" {
@@ -232,18 +232,34 @@ test "the guide covers the morning, which waits unchanged" {
   expect screen_after("k\r?tsjx" + each("\r", " ", "?", "\x1b")) == screen_after("k\r")
 }
 
-fn quits_after(keys: Str) -> Bool {
-  var game = game_around(sample_app()), session = ui.Session.new((80, 24))
+fn quits_after(take game: Game, keys: Str) -> Bool {
+  var session = ui.Session.new((80, 24))
   session.send_keys(keys)
   _ = render(edit session, edit game)
   session.has_quit()
 }
 
-test "q asks first only if a term would be lost" {
-  expect quits_after("q") and quits_after("t".repeat(12) + "q") and quits_after("tqy")
-  expect not quits_after("tq") and not quits_after("\rq") and not quits_after("tqny")
-  expect screen_after("tq").contains("Quit and lose this term?")
-  expect screen_after("tqtn") == screen_after("t")
+// Returns the game after these keys, with a book that couldn't be saved.
+fn unsaved_game(keys: Str) -> Game {
+  var game = new_game(7)
+  _ = play(edit game, keys)
+  game.saving = :failed
+  game
+}
+
+const keys_to_each_page: List<Text> = ["s", "t?", "tb", "tbd", "t".repeat(12)]
+
+test "q doesn't ask while the book can be saved" {
+  expect quits_after(new_game(7), each(keys_to_each_page) + "q")
+}
+
+test "while the book isn't saved, every page says so, and q asks first" {
+  var game = unsaved_game(each(keys_to_each_page))
+  page = play(edit game, "").text()
+  expect page.lines()[22].ends_with("  Not saved")
+  expect quits_after(game, "qy") and not quits_after(game, "q") and not quits_after(game, "qny")
+  expect play(edit game, "qt").text().contains("Quit and lose the unsaved changes? (y/n)")
+  expect play(edit game, each("n", "\x1b")).text() == page
 }
 
 // A Session doesn't hide a panic as the real loop does, so this would find one.
@@ -274,13 +290,15 @@ table Window | size: (Int, Int) {
 
 type Step = key(u8) | resize(Window)
 
-test "in any window, a key's effect can be seen, and a term is lost only after a visible question" (
+test "in any window, a key's effect can be seen, and work is lost only after a visible question" (
   window: Window,
   steps: List<Step>,
 ) {
   set_time_limit(120s)
   var game = game_around(App.new(1)), session = ui.Session.new(window.size)
   _ = play(edit game, each("?", "\r", "t".repeat(12)))
+  after_saving = each(Saving.saved, Saving.failed)
+  game.saving = after_saving
   var screen = render(edit session, edit game).text()
   for step in steps.first_items(30) {
     (game_before, screen_before) = (game, screen)
@@ -290,9 +308,12 @@ test "in any window, a key's effect can be seen, and a term is lost only after a
       :resize(other) => session.resize(other.size)
     }
 
+    _ = render(edit session, edit game)
+    if game.saving is :pending { game.saving = after_saving }
     screen = render(edit session, edit game).text()
+    expect screen.contains("Not saved") == (after_saving is :failed)
     if session.has_quit() {
-      expect not game.app.has_unfinished_term() or screen_before.contains("(y/n)")
+      expect after_saving is :saved or screen_before.contains("(y/n)")
       return
     }
 

@@ -1,0 +1,110 @@
+// These scenes start the real game several times on one simulated machine.
+import extra/tui
+import server/scenarios { HostProcess, start_command, wait }
+import ./main
+import ./view { book_rows }
+
+with scenarios
+
+fn on_a_machine(scene: fn()) { scenarios.run(main.main, autostart: false, scene) }
+
+fn start_game(arguments: Str = "") -> HostProcess {
+  start_command("--book school {arguments}".trim(), has_terminal: true)
+}
+
+// Returns the screen once the game has handled these keys.
+fn press(game: HostProcess, keys: Str) -> tui.Frame {
+  wait(1s)
+  game.type_text(keys)
+  wait(1s)
+  var pane = tui.Pane.new(80, 24, 0)
+  _ = pane.push(game.terminal_output().bytes)
+  pane.frame(0)
+}
+
+fn quit(game: HostProcess) {
+  _ = press(game, "q")
+  expect game.wait_for_exit(1s) == 0
+}
+
+fn restart(game: HostProcess) -> HostProcess {
+  quit(game)
+  start_game()
+}
+
+fn teachers_circle(screen: Str) -> Text {
+  screen.lines()[3..8].map(line => line.cut_text("│ ").1 else "").join("")
+}
+
+test "a term comes back with its circles and its earlier mornings, after q or a kill" {
+  on_a_machine(() => {
+    first = start_game("--class 7")
+    shown = press(first, "\rststs").text()
+    if each(false, true) { first.signal(:kill) } else { quit(first) }
+    wait(1s)
+
+    game = start_game()
+    today = press(game, "").text()
+    expect today == shown
+    expect today.contains("Day 3 of 12") and today.contains("Class 7 ")
+    expect today.contains("Score 3 → 2")
+    expect teachers_circle(today) == "Teacher: Sums ├ Urpi ├ Elena ├ Killa └ Mayta"
+
+    yesterday = press(game, "u").text()
+    expect yesterday.contains("Day 2 of 12")
+    expect teachers_circle(yesterday) == "Teacher: Reading ├ Rumi ├ Julia ├ Urpi └ Yaku"
+  })
+}
+
+test "the report remembers the mornings from before a restart" {
+  on_a_machine(() => {
+    first = start_game("--class 7")
+    _ = press(first, "\r\rtttttt")
+    game = restart(first)
+    report = press(game, "tttttt").text()
+    expect report.contains("Chaska   ×") and report.contains("New best for this class")
+    expect book_rows(press(game, "b")) == ["▸ 7 21 -3 12 left behind"]
+  })
+}
+
+test "a best outlasts going back from the report, a restart and dropping the term" {
+  on_a_machine(() => {
+    first = start_game("--class 2")
+    register = press(first, "\r").text()
+    rows = register.lines()[3..15]
+    some(cursor) = rows.find_where(row => row.starts_with("▸")) else panic("there's no cursor")
+    some(rosa) = rows.find_where(row => row.contains("Rosa ")) else panic("she's in class 2")
+    keys = "j".repeat((rosa - cursor).floor_mod(12)) + "stststsxt" + "st".repeat(8)
+    expect press(first, keys).text().contains("Score 22,")
+    last_day = teachers_circle(press(first, "u").text())
+
+    game = restart(first)
+    today = press(game, "").text()
+    expect today.contains("Day 12 of 12") and today.contains("Class 2 ")
+    expect teachers_circle(today) == last_day and last_day.contains("└")
+    page = press(game, "b")
+    expect book_rows(page) == ["▸ 2 12 21 22 beat"] and page.text().contains("Classes beaten: 1")
+    expect press(game, "dn").text() == page.text()
+    expect book_rows(press(game, "dy")) == ["▸ 2 21 22 beat"]
+    expect press(game, "\x1b").text() == register
+    expect book_rows(press(restart(game), "b")) == ["▸ 2 21 22 beat"]
+  })
+}
+
+test "only looking at a class doesn't make it the one that's opened next" {
+  on_a_machine(() => {
+    first = start_game("--class 7")
+    _ = press(first, "\rstst")
+    quit(first)
+
+    second = start_game("--class 2")
+    expect book_rows(press(second, "stb")) == ["▸ 2 2 21", "7 3 21"]
+    opened = press(second, "j\r").text()
+    expect opened.contains("Class 7 ") and opened.contains("Day 3 of 12")
+
+    game = restart(second)
+    today = press(game, "").text()
+    expect today.contains("Class 2 ") and today.contains("Day 2 of 12")
+    expect book_rows(press(game, "bdy")) == ["▸ 7 3 21"]
+  })
+}
