@@ -8,7 +8,7 @@ import terminal
 import extra/term_ui as ui
 import ./book
 import ./game { Game }
-import ./shelf { Shelf }
+import ./shelf
 import ./view
 
 // Teach twelve pupils for a term in a one-room school.
@@ -23,18 +23,18 @@ Options is cli.Cli { class as "--class NUMBER", book as "--book FOLDER" }
 const time_to_stop = 5s
 
 // A save that fails isn't tried again until the next change.
-fn save_changes(edit game: Game, shelf: Shelf) {
+fn save_changes(edit game: Game, folder: Path) {
   if game.saving is not :pending { return }
   game.saving = :saved
-  shelf.save(game.book) catch _ { game.saving = :failed }
+  shelf.save(folder, game.book) catch _ { game.saving = :failed }
 }
 
 // Takes over the terminal, runs the view until it ends, and then puts the terminal back.
-fn run_on_screen(edit game: Game, shelf: Shelf) -> ui.Ending {
+fn run_on_screen(edit game: Game, folder: Path) -> ui.Ending {
   (ending, received) = terminal.full_screen(time_to_stop, screen => with ScreenIo = screen.io() {
     ui.run(edit game, (edit draft, edit provider) => with ui.View = edit provider {
       view.show(edit draft)
-      save_changes(edit draft, shelf)  // The screen isn't painted until this has returned.
+      save_changes(edit draft, folder)  // The screen isn't painted until this has returned.
     })
   })
 
@@ -43,23 +43,20 @@ fn run_on_screen(edit game: Game, shelf: Shelf) -> ui.Ending {
   ending
 }
 
-pub fn main() -> u8 {
-  options = cli.read<Options>("one-teacher") catch e { return cli.report(e) }
-  folder = options.book?.path()
-    else shelf.usual_folder()
-    else return io.report(1, "one-teacher: there's no home folder for the book, so give --book")
-  book_shelf = Shelf.new(folder)
-  saved = book_shelf.load() catch e {
+// Plays until the player quits, and returns the exit code.
+fn play(folder: Path, class_number: Int?) -> u8 {
+  saved = shelf.open(folder) catch e {
     problem: LogLine = match e {
       io.Error(error) => "can't be read: {error.reason}"
       book.Flaw(flaw) => flaw.message
+      shelf.InUse(_) => "is in use by another game"
     }
 
     return io.report(1, "one-teacher: the book in {folder.display()} {problem}")
   }
 
-  var game = Game.new(saved, options.class)
-  ending = run_on_screen(edit game, book_shelf) catch e {
+  var game = Game.new(saved, class_number)
+  ending = run_on_screen(edit game, folder) catch e {
     return io.report(1, "one-teacher: can't use the terminal: {e}")
   }
 
@@ -67,4 +64,12 @@ pub fn main() -> u8 {
     :quit => 0
     :interrupted => 130  // as a shell reports Ctrl-C
   }
+}
+
+pub fn main() -> u8 {
+  options = cli.read<Options>("one-teacher") catch e { return cli.report(e) }
+  folder = options.book?.path()
+    else shelf.usual_folder()
+    else return io.report(1, "one-teacher: there's no home folder for the book, so give --book")
+  with shelf.Hold = shelf.Holder.new() { play(folder, options.class) }
 }

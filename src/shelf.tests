@@ -1,6 +1,11 @@
 // These scenes start the real game several times on one simulated machine.
+import file_details
+import io
 import extra/tui
-import server/scenarios { HostProcess, start_command, wait }
+import server/scenarios {
+  HostProcess, main_host, read_file_bytes, set_disk_fault, start_command, wait, write_file,
+}
+import ./book { forbidden_book }
 import ./main
 import ./view { book_rows }
 
@@ -106,5 +111,111 @@ test "only looking at a class doesn't make it the one that's opened next" {
     today = press(game, "").text()
     expect today.contains("Class 2 ") and today.contains("Day 2 of 12")
     expect book_rows(press(game, "bdy")) == ["▸ 7 3 21"]
+  })
+}
+
+fn files_on_disk() -> Map<Text, List<u8>> { main_host().edit_disk(disk => copy disk.files) }
+
+// Returns what a game says as it refuses to start, having left every file alone.
+fn refusal() -> Text {
+  before = files_on_disk()
+  game = start_game()
+  expect game.wait_for_exit(1s) == 1 and files_on_disk() == before
+  game.terminal_output().trim()
+}
+
+test "a second game is refused while the first plays on, and so is a book that's cut in half" {
+  on_a_machine(() => {
+    first = start_game("--class 7")
+    _ = press(first, "\rstst")
+    expect refusal() == "one-teacher: the book in school is in use by another game"
+    expect press(first, "st").text().contains("Day 4 of 12")
+    quit(first)
+
+    for path, contents in files_on_disk() { write_file(path, contents[..contents.size / 2]) }
+    expect refusal() == "one-teacher: the book in school is damaged"
+  })
+}
+
+test "a book that breaks the rules, or can't be read, is refused" {
+  on_a_machine(() => {
+    write_file("school/book", forbidden_book().to_bytes())
+    expect refusal() == "one-teacher: the book in school holds a term that the rules don't allow"
+    main_host().edit_disk(disk => disk.denied.push("school/book"))
+    expect refusal() == "one-teacher: the book in school can't be read: access is denied"
+  })
+}
+
+test "of two games that start together on a new book, just one plays" {
+  on_a_machine(() => {
+    games = simulate(only: [], () => {
+      started = [start_game(), start_game()]
+      wait(2s)
+      started
+    })
+
+    expect games.count(game => game.exit_code() == 1) == 1
+    expect games.count(game => game.exit_code() is none) == 1
+  })
+}
+
+test "play goes on while the disk fails, and the next change after that saves everything" {
+  on_a_machine(() => {
+    first = start_game("--class 7")
+    _ = press(first, "\rst")
+    set_disk_fault(each(scenarios.DiskFault.full, scenarios.DiskFault.error))
+    expect press(first, "st").text().contains("Not saved")
+    expect press(first, "q").text().contains("(y/n)")
+    expect press(first, "nbn").text().contains("Not saved")
+
+    set_disk_fault(:ok)
+    expect press(first, "j").text().contains("Not saved")
+    expect not press(first, "t").text().contains("Not saved")
+    rows = book_rows(press(restart(first), "b"))
+    expect rows.size == 2 and rows[1] == "7 3 21"
+  })
+}
+
+fn set_working_folder_mode(mode: Int) {
+  main_host().run_function(() => file_details.chmod(".", mode))
+}
+
+test "a folder that can't be made at the start is made and locked by a later change" {
+  on_a_machine(() => {
+    set_working_folder_mode(0o555)
+    first = start_game("--class 7")
+    expect press(first, "\rst").text().contains("Not saved")
+    expect not main_host().edit_disk(disk => disk.is_folder("school"))
+
+    set_working_folder_mode(0o755)
+    shown = press(first, "s").text()
+    expect not shown.contains("Not saved") and refusal().contains("in use")
+    expect press(restart(first), "").text() == shown
+  })
+}
+
+test "but a book that another game has begun there meanwhile is left alone" {
+  on_a_machine(() => {
+    set_working_folder_mode(0o555)
+    first = start_game("--class 7")
+    _ = press(first, "\rst")
+
+    set_working_folder_mode(0o755)
+    second = start_game("--class 2")
+    _ = press(second, "\rst")
+    if each(false, true) { quit(second) }
+    before = files_on_disk()
+    expect press(first, "st").text().contains("Not saved") and files_on_disk() == before
+  })
+}
+
+test "a folder that's removed during play is made and locked again by the next change" {
+  on_a_machine(() => {
+    first = start_game("--class 7")
+    _ = press(first, "\rst")
+    main_host().run_function(() => io.remove_tree("school"))
+    shown = press(first, "s").text()
+    expect not shown.contains("Not saved") and refusal().contains("in use")
+    expect press(restart(first), "").text() == shown
   })
 }
