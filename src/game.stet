@@ -15,17 +15,17 @@ pub type Move =
   | teach
   | undo_day
 
-// A change is pending only until its key has been handled, so no screen shows it that way.
-pub type Saving = saved | pending | failed
-
 pub type Game {
   pub readonly app: App,
   pub readonly book: Book,
+  // How many times the book has changed since the game began.
+  pub readonly changes: Int = 0,
   // Whether the term that's at its report became its class's best.
   pub readonly is_new_best: Bool = false,
   // The row that's chosen on the book's page.
   pub readonly chosen_row: Size = 0,
-  pub saving: Saving = :saved,
+  // False if the last save failed.
+  pub is_saved: Bool = true,
   pub page: Page = :term,
   pub is_confirming_quit: Bool = false,
 }
@@ -66,10 +66,10 @@ pub fn Game.play(edit self, move: Move) {
   days = @app.diary()
   if @app.term.is_over() {
     @is_new_best = @book.finish_term(@app.class_number, @app.score_to_beat, outcome_of(@app))
-    @saving = :pending
+    @changes += 1
   } else if days != @book.days(@app.class_number) {
     @book.keep_term(@app.class_number, @app.score_to_beat, days)
-    @saving = :pending
+    @changes += 1
   }
 }
 
@@ -97,7 +97,7 @@ pub fn Game.choose_row(edit self, row: Int) {
 pub fn Game.drop_term(edit self, class_number: Int) {
   if @book.days(class_number) is none { return }
   @book.keep_term(class_number, @book.entries[class_number].score_to_beat, none)
-  @saving = :pending
+  @changes += 1
   if class_number == @app.class_number { @app = App.new(class_number) }
 
   // If the class has a best, its row has moved to the top, and the choice follows it.

@@ -1,4 +1,5 @@
 import ./book { idle_term }
+import ./term { Term }
 
 // Returns a game that's in the middle of this term, and has nothing else in its book. A
 // hand-made class can't be opened again from there, since its number deals other children.
@@ -45,4 +46,108 @@ test "a term that's taken back to an empty first morning leaves the book" {
   game.play(:teach)
   game.play(:undo_day)
   expect game.book.entries.is_empty()
+}
+
+// A slow, plain model of the book, from the ticket's words. It keeps whole mornings, not diaries.
+data Record { class_number: Int, mornings: List<Term> = [], outcomes: List<Outcome> = [] }
+
+fn Record.best(self) -> Outcome? {
+  @outcomes.min_by(outcome => (outcome.left_behind, -outcome.score))
+}
+
+type ClassNumber = Int where 1 <= it <= 3
+
+type Step =
+  | open(ClassNumber)
+  | drop(ClassNumber)
+  | restart
+  | seat(rows: u8)
+  | free(rows: u8)
+  | teach
+  | undo_day
+  | finish(idle_days: u8)
+
+fn moves_for(step: Step) -> List<Move> {
+  match step {
+    :open(_) | :drop(_) | :restart => []
+    :seat(rows) => [:move_cursor(0, rows), :seat]
+    :free(rows) => [:move_cursor(0, rows), :unseat]
+    :teach => [:teach]
+    :undo_day => [:undo_day]
+    :finish(idle_days) => List.filled(idle_days % 4, Move.teach)
+      + List.filled_by(24, at => if at % 2 == 0 { Move.seat_the_rest } else { Move.teach })
+  }
+}
+
+fn mornings_of(app: App) -> List<Term> {
+  if app.past.is_empty() and app.term.seats.all(seat => seat is none) { return [] }
+  app.past + [app.term]
+}
+
+fn record_of(records: [Record], class_number: Int) -> Record {
+  records.first_where(record => record.class_number == class_number) else Record { class_number }
+}
+
+fn put_first(edit records: List<Record>, take record: Record) {
+  records.retain(other => other.class_number != record.class_number)
+  if not record.mornings.is_empty() or not record.outcomes.is_empty() { records.insert(0, record) }
+}
+
+fn play_both(edit game: Game, edit records: List<Record>, move: Move) {
+  if game.app.term.is_over() and move is not :undo_day { return }
+  before = mornings_of(game.app)
+  game.play(move)
+  if mornings_of(game.app) == before { return }
+
+  var record = Record {
+    ..record_of(records, game.app.class_number),
+    mornings: mornings_of(game.app),
+  }
+
+  if game.app.term.is_over() {
+    earlier = record.best()
+    left_behind = score.gains(game.app.term).count(gain => gain < game.app.floor)
+    record.outcomes.push(Outcome { score: score.of(game.app.term), left_behind })
+    record.mornings = []
+    expect game.is_new_best == (record.best() != earlier)
+  }
+
+  put_first(edit records, record)
+}
+
+test "over any play, drops and restarts, the book agrees with a plain model" (steps: List<Step>) {
+  set_time_limit(120s)
+  var game = Game.new(Book.new(), 1), records = List<Record>(), file = game.book.to_bytes()
+  for step in steps.first_items(20) {
+    changes_before = game.changes
+    for move in moves_for(step) { play_both(edit game, edit records, move) }
+    match step {
+      :open(number) => game.open(number)
+      :drop(number) => {
+        game.drop_term(number)
+        record = record_of(records, number)
+        if not record.mornings.is_empty() {
+          put_first(edit records, Record { ..record, mornings: [] })
+        }
+      }
+      :restart => {
+        latest = records.first_where(record => not record.mornings.is_empty())?.class_number
+        game = Game.new(Book.from_bytes(file), if latest is none { 1 } else { none })
+        expect game.app.class_number == (latest else 1)
+      }
+      else => {}
+    }
+
+    if game.changes > changes_before { file = game.book.to_bytes() }
+    expect file == game.book.to_bytes()
+    expect game.book.classes() == records.map(record => record.class_number)
+    for record in records {
+      expect game.book.best(record.class_number) == record.best()
+      expect (game.book.days(record.class_number) else [])
+        == record.mornings.map(morning => morning.seats)
+    }
+
+    expect game.app.term.is_over()
+      or mornings_of(game.app) == record_of(records, game.app.class_number).mornings
+  }
 }

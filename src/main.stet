@@ -4,6 +4,7 @@
 import cli
 import io
 import screen_io { ScreenIo }
+import tasks
 import terminal
 import extra/term_ui as ui
 import ./book
@@ -22,17 +23,35 @@ Options is cli.Cli { class as "--class NUMBER", book as "--book FOLDER" }
 // How long the program has to finish after a signal such as SIGTERM.
 const time_to_stop = 5s
 
+// The game's count of changes when a save last ended, or none during one. This is kept outside the
+// game, because a panic in the view puts the game back but not the file, which then has to follow.
+shared port LastSave = SaveMark { changes_then, mark }
+
+type SaveMark { changes: Int? = 0 }
+
+fn SaveMark.changes_then(self) -> Int? { @changes }
+
+fn SaveMark.mark(edit self, changes: Int?) { @changes = changes }
+
+const redraw = tasks.Notify.new()
+
 // A save that fails isn't tried again until the next change.
 fn save_changes(edit game: Game, folder: Path) {
-  if game.saving is not :pending { return }
-  game.saving = :saved
-  shelf.save(folder, game.book) catch _ { game.saving = :failed }
+  if LastSave.changes_then() == game.changes { return }
+  LastSave.mark(none)
+  redraw.wake_all()  // After a panic, this would otherwise not run again until the next key.
+  game.is_saved = true
+
+  // A signal, as when the window is closed, lets a save finish.
+  as_cleanup(() => shelf.save(folder, game.book)) catch _ { game.is_saved = false }
+  LastSave.mark(game.changes)
 }
 
 // Takes over the terminal, runs the view until it ends, and then puts the terminal back.
 fn run_on_screen(edit game: Game, folder: Path) -> ui.Ending {
   (ending, received) = terminal.full_screen(time_to_stop, screen => with ScreenIo = screen.io() {
-    ui.run(edit game, (edit draft, edit provider) => with ui.View = edit provider {
+    options = ui.Options { redraw_on: redraw }
+    ui.run(edit game, options, (edit draft, edit provider) => with ui.View = edit provider {
       view.show(edit draft)
       save_changes(edit draft, folder)  // The screen isn't painted until this has returned.
     })
@@ -71,5 +90,5 @@ pub fn main() -> u8 {
   folder = options.book?.path()
     else shelf.usual_folder()
     else return io.report(1, "one-teacher: there's no home folder for the book, so give --book")
-  with shelf.Hold = shelf.Holder.new() { play(folder, options.class) }
+  with shelf.Hold = shelf.Holder.new(), LastSave = SaveMark {} { play(folder, options.class) }
 }

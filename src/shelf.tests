@@ -1,13 +1,14 @@
 // These scenes start the real game several times on one simulated machine.
 import file_details
 import io
+import unix
 import extra/tui
 import server/scenarios {
-  HostProcess, main_host, read_file_bytes, set_disk_fault, start_command, wait, write_file,
+  HostProcess, main_host, power_loss, set_disk_fault, start_command, wait, write_file,
 }
 import ./book { forbidden_book }
 import ./main
-import ./view { book_rows }
+import ./view { book_rows, new_game, play }
 
 with scenarios
 
@@ -17,13 +18,15 @@ fn start_game(arguments: Str = "") -> HostProcess {
   start_command("--book school {arguments}".trim(), has_terminal: true)
 }
 
-// Returns the screen once the game has handled these keys.
+const leave_full_screen = "\x1b[?1049l"
+
+// Returns the screen once the game has handled these keys, or as it was last shown if it has ended.
 fn press(game: HostProcess, keys: Str) -> tui.Frame {
   wait(1s)
   game.type_text(keys)
   wait(1s)
   var pane = tui.Pane.new(80, 24, 0)
-  _ = pane.push(game.terminal_output().bytes)
+  _ = pane.push(game.terminal_output().cut_text(leave_full_screen).0.bytes)
   pane.frame(0)
 }
 
@@ -150,7 +153,7 @@ test "of two games that start together on a new book, just one plays" {
   on_a_machine(() => {
     games = simulate(only: [], () => {
       started = [start_game(), start_game()]
-      wait(2s)
+      wait(1m)  // A simulation resumes tasks late.
       started
     })
 
@@ -217,5 +220,49 @@ test "a folder that's removed during play is made and locked again by the next c
     shown = press(first, "s").text()
     expect not shown.contains("Not saved") and refusal().contains("in use")
     expect press(restart(first), "").text() == shown
+  })
+}
+
+// The last row is left out, since it's where a panic in the view is reported.
+fn above_keys(frame: tui.Frame) -> Text { frame.text().lines()[..23].join("\n") }
+
+test "whatever fails during a change, the term that was last shown comes back" {
+  set_time_limit(120s)
+
+  // The first change makes the book's file, and a later one replaces it.
+  earlier = each("", "st")
+  var reference = new_game(7)
+  before = above_keys(play(edit reference, earlier))
+  after = above_keys(play(edit reference, "s"))
+  on_a_machine(() => {
+    first = start_game("--class 7")
+    expect above_keys(press(first, "\r" + earlier)) == before
+    _ = simulate(() => press(first, "s"))
+    wait(1m)
+    shown = above_keys(press(first, ""))
+    was_stopped = first.exit_code() is not none
+    if each(false, true) { power_loss() } else { first.signal(:kill) }
+    wait(1s)
+
+    game = start_game("--class 7")
+    is_empty = press(game, "").text().contains("to the classroom")
+    again = above_keys(press(game, if is_empty { "\r" } else { "" }))
+    expect again == before or again == after
+
+    // A game that's stopped between saving a change and showing it gives that change back.
+    expect again == shown or shown.contains("Not saved") or (was_stopped and shown == before)
+  })
+}
+
+test "a change is shown only once it's saved, and a signal doesn't lose it" {
+  on_a_machine(() => {
+    first = start_game("--class 7")
+    _ = press(first, "\rst")
+    set_disk_fault(:slow(2s))
+    expect press(first, "t").text().contains("Day 2 of 12")
+    first.signal(each(unix.SignalKind.term, unix.SignalKind.hup))
+    expect first.wait_for_exit(10s) is not none
+    set_disk_fault(:ok)
+    expect press(start_game(), "").text().contains("Day 3 of 12")
   })
 }

@@ -70,7 +70,7 @@ pub fn show(edit game: Game) {
   // The game waits while the player can't see it.
   if has_room { handle_keys(edit game) }
   if is_typed('q') {
-    if game.saving is :failed { game.is_confirming_quit = true } else { ui.quit() }
+    if game.is_saved { ui.quit() } else { game.is_confirming_quit = true }
   }
 }
 
@@ -158,7 +158,7 @@ fn class_to_drop(game: Game) -> Int {
 }
 
 fn show_small_notice(game: Game) {
-  if game.saving is :failed { ui.text(unsaved_notice, style: ink.bad) }
+  if not game.is_saved { ui.text(unsaved_notice, style: ink.bad) }
   if game.is_confirming_quit {
     ui.text(quit_question, style: ink.bad)
   } else {
@@ -198,7 +198,7 @@ fn draw_page(edit page: Frame, game: Game) {
   }
 
   // Every page leaves this corner free.
-  if game.saving is :failed {
+  if not game.is_saved {
     page.put(ink.columns - unsaved_notice.size - 1, ink.rows - 2, unsaved_notice, ink.bad)
   }
 

@@ -2,7 +2,7 @@
 import ./app { sample_app }
 import ./book { Book }
 import ./class { PupilId }
-import ./game { Saving, game_around }
+import ./game { game_around }
 import ./score
 import ./skills
 import ./substitute
@@ -11,7 +11,7 @@ fn render(edit session: ui.Session, edit game: Game) -> Frame {
   session.render((edit provider) => with ui.View = edit provider { show(edit game) })
 }
 
-fn play(edit game: Game, keys: Str, size: (Int, Int) = (80, 24)) -> Frame {
+pub fn play(edit game: Game, keys: Str, size: (Int, Int) = (80, 24)) -> Frame {
   var session = ui.Session.new(size)
   session.send_keys(keys)
   render(edit session, edit game)
@@ -243,7 +243,7 @@ fn quits_after(take game: Game, keys: Str) -> Bool {
 fn unsaved_game(keys: Str) -> Game {
   var game = new_game(7)
   _ = play(edit game, keys)
-  game.saving = :failed
+  game.is_saved = false
   game
 }
 
@@ -297,8 +297,7 @@ test "in any window, a key's effect can be seen, and work is lost only after a v
   set_time_limit(120s)
   var game = game_around(App.new(1)), session = ui.Session.new(window.size)
   _ = play(edit game, each("?", "\r", "t".repeat(12)))
-  after_saving = each(Saving.saved, Saving.failed)
-  game.saving = after_saving
+  game.is_saved = each(true, false)
   var screen = render(edit session, edit game).text()
   for step in steps.first_items(30) {
     (game_before, screen_before) = (game, screen)
@@ -308,12 +307,10 @@ test "in any window, a key's effect can be seen, and work is lost only after a v
       :resize(other) => session.resize(other.size)
     }
 
-    _ = render(edit session, edit game)
-    if game.saving is :pending { game.saving = after_saving }
     screen = render(edit session, edit game).text()
-    expect screen.contains("Not saved") == (after_saving is :failed)
+    expect screen.contains("Not saved") != game.is_saved
     if session.has_quit() {
-      expect after_saving is :saved or screen_before.contains("(y/n)")
+      expect game.is_saved or screen_before.contains("(y/n)")
       return
     }
 
@@ -564,7 +561,7 @@ test "each mark in the report follows from what the register showed on the term'
 }
 
 // Returns a game on an empty book, after the page of rules.
-fn new_game(class_number: Int) -> Game {
+pub fn new_game(class_number: Int) -> Game {
   var game = Game.new(Book.new(), class_number)
   _ = play(edit game, "\r")
   game
