@@ -4,7 +4,9 @@ import ./diary { Diary }
 import ./score
 import ./skills { Skill, skill_count }
 import ./substitute
-import ./term { Leader, Lesson, Term, everyone, frees_only, is_open_to, is_same_morning }
+import ./term {
+  Leader, Lesson, Term, everyone, frees_only, is_morning_after, is_open_to, is_same_morning,
+}
 
 pub type App {
   pub readonly class_number: Int,
@@ -40,10 +42,6 @@ pub type App {
   // Looking around moves nobody.
   claim every method except [seat, unseat, seat_the_rest, teach, undo_day] { @term == old @term }
 
-spec fn is_morning_after(today: Term, yesterday: Term) -> Bool {
-  not yesterday.is_over() and is_same_morning(today, yesterday.tomorrow())
-}
-
 pub fn App.new(class_number: Int) -> App {
   claim result.class_number == class_number
   claim result.term == Term.new(class.deal(class_number))
@@ -70,6 +68,10 @@ pub fn App.new(class_number: Int) -> App {
 
 // Takes a term up where its diary ends. It fails if the rules don't allow that term.
 pub fn App.resume(class_number: Int, days: Diary) -> App {
+  claim if succeeds {
+    result.class_number == class_number and result.diary() == days
+  }
+
   fresh = App.new(class_number)
   var past = diary.replay(fresh.term.pupils, days)
   term = past.pop() else panic("a diary has at least today")

@@ -11,12 +11,24 @@ pub data Outcome { score: Int, left_behind: Headcount }
 
 pub type Standing = beat | matched | fell_short | left_behind(Headcount)
 
-pub fn Outcome.is_better_than(self, other: Outcome) -> Bool {
+// This is the ticket's rule in its own words. Keep it apart from `is_better_than`, which it checks.
+pub spec fn displaces(outcome: Outcome, best: Outcome?) -> Bool {
+  best is not some(standing)
+    or outcome.left_behind < standing.left_behind
+    or (outcome.left_behind == standing.left_behind and outcome.score > standing.score)
+}
+
+fn Outcome.is_better_than(self, other: Outcome) -> Bool {
   if @left_behind != other.left_behind { return @left_behind < other.left_behind }
   @score > other.score
 }
 
 pub fn Outcome.standing(self, score_to_beat: Int) -> Standing {
+  claim (result is :beat) == (@left_behind == 0 and @score > score_to_beat)
+  claim (result is :matched) == (@left_behind == 0 and @score == score_to_beat)
+  claim (result is :fell_short) == (@left_behind == 0 and @score < score_to_beat)
+  claim if result is :left_behind(count) { count == @left_behind }
+
   if @left_behind > 0 { return :left_behind(@left_behind) }
   if @score > score_to_beat {
     :beat
@@ -45,6 +57,25 @@ pub data Entry { score_to_beat: Int, days: Diary?, best: Outcome? }
 pub type Book { pub readonly entries: Map<Int, Entry> = Map() }
   claim every _, entry in @entries { entry.days is not none or entry.best is not none }
 
+  claim every method except [put] { keeps_bests(old self, self) }
+
+// No best is lost or gets worse, and one that left nobody behind never gives way to one that did.
+pub spec fn keeps_bests(before: Book, after: Book) -> Bool {
+  every number: Int {
+    if before.best(number) is some(earlier) {
+      after.best(number) is some(later)
+        and later.left_behind <= earlier.left_behind
+        and (later.left_behind < earlier.left_behind or later.score >= earlier.score)
+    }
+  }
+}
+
+pub spec fn changes_only(before: Book, after: Book, class_number: Int) -> Bool {
+  every other: Int {
+    other == class_number or after.entries.get(other) == before.entries.get(other)
+  }
+}
+
 Book is Bytes { is_saved = true }
 
 pub fn Book.new() -> Book { Book {} }
@@ -69,6 +100,9 @@ pub fn Book.classes_beaten(self) -> Int {
 
 // Replaces the class's unfinished term. With none, it drops it.
 pub fn Book.keep_term(edit self, class_number: Int, score_to_beat: Int, days: Diary?) {
+  claim @days(class_number) == days and @best(class_number) == (old self).best(class_number)
+  claim changes_only(old self, self, class_number)
+
   @put(class_number, Entry { score_to_beat, days, best: @best(class_number) })
 }
 
@@ -79,6 +113,11 @@ pub fn Book.finish_term(
   score_to_beat: Int,
   outcome: Outcome,
 ) -> Bool {
+  claim result == displaces(outcome, (old self).best(class_number))
+  claim @best(class_number) == if result { outcome } else { (old self).best(class_number) }
+  claim @days(class_number) is none
+  claim changes_only(old self, self, class_number)
+
   earlier = @best(class_number)
   is_new_best = earlier is not some(best) or outcome.is_better_than(best)
   @put(class_number, Entry {

@@ -1,6 +1,6 @@
 // All that the interface holds: the term that's open, and the book, which follows every move in it.
 import ./app { App }
-import ./book { Book, Outcome }
+import ./book { Book, Outcome, changes_only, displaces, keeps_bests }
 import ./class
 import ./score
 
@@ -29,6 +29,15 @@ pub type Game {
   pub page: Page = :term,
   pub is_confirming_quit: Bool = false,
 }
+  // The book always has the term that's open, exactly as it stands.
+  claim @book.days(@app.class_number) == @app.diary()
+
+  // Whatever changes the book is counted, and so is saved.
+  claim every method { identical(@book, old @book) or @changes > old @changes }
+  claim every method { keeps_bests(old @book, @book) }
+
+  // Only looking at a class changes nothing.
+  claim every method except [play, drop_term] { identical(@book, old @book) }
 
 pub fn Game.new(take book: Book, class_number: Int?) -> Game {
   number = class_number else book.latest_unfinished() else class.random_number()
@@ -40,18 +49,37 @@ pub fn Game.new(take book: Book, class_number: Int?) -> Game {
 }
 
 fn take_up(book: Book, class_number: Int) -> App {
+  claim result.class_number == class_number and result.diary() == book.days(class_number)
+
   days = book.days(class_number) else return App.new(class_number)
   App.resume(class_number, days) catch _ { panic("the book holds only terms that the rules allow") }
 }
 
 // Takes up this class's unfinished term, or else begins day 1.
 pub fn Game.open(edit self, class_number: Int) {
+  claim @app.class_number == class_number
+
   @app = take_up(@book, class_number)
   @page = :term
 }
 
 pub fn Game.play(edit self, move: Move) {
   proved require move is :undo_day or not @app.term.is_over()
+
+  claim @app.class_number == (old @app).class_number
+  claim changes_only(old @book, @book, @app.class_number)
+  claim move is :teach or not @app.term.is_over()
+
+  // A term becomes the best exactly when it reaches the report, and is the first or is better.
+  claim {
+    earlier = (old @book).best(@app.class_number)
+    if @app.term.is_over() {
+      @is_new_best == displaces(outcome_of(@app), earlier)
+        and @book.best(@app.class_number) == if @is_new_best { outcome_of(@app) } else { earlier }
+    } else {
+      @book.best(@app.class_number) == earlier
+    }
+  }
 
   match move {
     :move_cursor(columns, rows) => @app.move_cursor(columns, rows)
@@ -74,6 +102,10 @@ pub fn Game.play(edit self, move: Move) {
 }
 
 fn outcome_of(app: App) -> Outcome {
+  claim result.score == score.of(app.term)
+  claim result.left_behind
+    == class.register.count(pupil => score.gains(app.term)[pupil] < app.floor)
+
   Outcome {
     score: score.of(app.term),
     left_behind: score.under_floor(score.gains(app.term), app.floor).size,
@@ -95,6 +127,11 @@ pub fn Game.choose_row(edit self, row: Int) {
 
 // Drops this class's unfinished term, if it has one.
 pub fn Game.drop_term(edit self, class_number: Int) {
+  claim @book.days(class_number) is none
+  claim @book.best(class_number) == (old @book).best(class_number)
+  claim changes_only(old @book, @book, class_number)
+  claim class_number == (old @app).class_number or @app == old @app
+
   if @book.days(class_number) is none { return }
   @book.keep_term(class_number, @book.entries[class_number].score_to_beat, none)
   @changes += 1

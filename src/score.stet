@@ -94,6 +94,7 @@ pub fn floor_set_by(term: Term) -> Floor {
 // Returns the pupils who are left behind, lowest first. A tie goes by the register.
 pub fn under_floor(gained: Gains, floor: Floor) -> List<PupilId> {
   claim every pupil in 0..class_size { result.has(pupil) == (gained[pupil] < floor) }
+  claim result.size == register.count(pupil => gained[pupil] < floor)
   claim every at in 1..result.size {
     (earlier, later) = (result[at - 1], result[at])
     gained[earlier] < gained[later] or (gained[earlier] == gained[later] and earlier < later)

@@ -90,6 +90,10 @@ pub spec fn is_same_morning(one: Term, other: Term) -> Bool {
     and one.pupils_at_start == other.pupils_at_start
 }
 
+pub spec fn is_morning_after(today: Term, yesterday: Term) -> Bool {
+  not yesterday.is_over() and is_same_morning(today, yesterday.tomorrow())
+}
+
 // This is the spec's rule in its own words. Keep it apart from `refusal`, which it checks.
 spec fn is_teachable(pupils: Class, day: Day, learner: PupilId, lesson: Lesson) -> Bool {
   child = pupils[learner]
@@ -229,7 +233,14 @@ pub fn Term.seat(edit self, learner: PupilId, lesson: Lesson) {
 pub fn Term.arrange(edit self, seats: Seats) {
   require @seats.all(seat => seat is none)
 
+  claim if succeeds { @seats == seats }
+
   for learner, seat in seats {
+    invariant is_same_morning(self, old self)
+    invariant every pupil in 0..class_size {
+      @seats[pupil] == if pupil < learner { seats[pupil] } else { none }
+    }
+
     if seat is some(lesson) { @seat(learner, lesson) }
   }
 }
