@@ -23,6 +23,10 @@ pub type App {
 }
   // The past has every earlier day, and teaching each one gave the morning after it.
   claim @past.size == @term.day - 1
+  claim every at, morning in @past {
+    morning.day == at + 1 and morning.pupils_at_start == @term.pupils_at_start
+  }
+
   claim every later in 1..@past.size { is_morning_after(@past[later], @past[later - 1]) }
   claim if @past.last() is some(yesterday) { is_morning_after(@term, yesterday) }
 
@@ -173,4 +177,17 @@ pub fn undo_reverses_teaching(morning: App, take later: App) -> Bool {
   if later.past != taught.past { return true }
   later.undo_day()
   later.term == morning.term and later.past == morning.past
+}
+
+// Any unfinished term of a class that was dealt is taken up from its diary exactly as it was left,
+// with every earlier morning.
+pub fn resuming_gives_back(left: App) -> Bool {
+  claim result
+
+  if left.term.pupils_at_start != class.deal(left.class_number) { return true }
+  days = left.diary() else return true
+  spec played = left.past + [left.term]
+  prove played.size == days.size and diary.follows(played, left.term.pupils_at_start, days)
+  resumed = App.resume(left.class_number, days) catch _ { return false }
+  resumed.term == left.term and resumed.past == left.past
 }

@@ -22,9 +22,17 @@ pub spec fn follows(mornings: [Term], pupils: Class, days: [Seats]) -> Bool {
 pub fn replay(pupils: Class, days: Diary) -> List<Term> {
   claim if succeeds { result.size == days.size and follows(result, pupils, days) }
 
+  // If the diary came from a term that was played, it gives back exactly that term's mornings.
+  claim every played: List<Term> {
+    if played.size == days.size and follows(played, pupils, days) { succeeds and result == played }
+  }
+
   var mornings = List<Term>()
   for done, seats in days {
     invariant mornings.size == done and follows(mornings, pupils, days)
+    invariant every played: List<Term> {
+      if played.size == days.size and follows(played, pupils, days) { mornings == played[..done] }
+    }
 
     var today = if mornings.last() is some(yesterday) {
       yesterday.tomorrow()

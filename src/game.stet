@@ -50,6 +50,7 @@ pub fn Game.new(take book: Book, class_number: Int?) -> Game {
 
 fn take_up(book: Book, class_number: Int) -> App {
   claim result.class_number == class_number and result.diary() == book.days(class_number)
+  claim result.term.pupils_at_start == class.deal(class_number)
 
   days = book.days(class_number) else return App.new(class_number)
   App.resume(class_number, days) catch _ { panic("the book holds only terms that the rules allow") }

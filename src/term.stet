@@ -50,6 +50,13 @@ pub type Term {
     if @seats[learner] is some(lesson) { is_teachable(@pupils, @day, learner, lesson) }
   }
 
+  // Nobody has a lesson on a skill that's already permanent.
+  claim every learner in 0..class_size {
+    if @seats[learner] is some(lesson) {
+      @pupils[learner].knowledge.mastery(lesson.skill) is not :permanent
+    }
+  }
+
   // Nobody leads two circles, not even the teacher.
   claim every first in 0..class_size {
     every second in 0..class_size {
@@ -235,14 +242,42 @@ pub fn Term.arrange(edit self, seats: Seats) {
 
   claim if succeeds { @seats == seats }
 
+  // It accepts any circles that this morning could have.
+  claim every played: Term {
+    if is_same_morning(played, old self) and played.seats == seats { succeeds }
+  }
+
   for learner, seat in seats {
     invariant is_same_morning(self, old self)
     invariant every pupil in 0..class_size {
       @seats[pupil] == if pupil < learner { seats[pupil] } else { none }
     }
 
-    if seat is some(lesson) { @seat(learner, lesson) }
+    if seat is some(lesson) {
+      prove every played: Term {
+        if is_same_morning(played, self) and played.seats == seats {
+          is_open_to(self, learner, lesson)
+        }
+      } by {
+        rest_is_open(self, played, learner, lesson)
+      }
+
+      @seat(learner, lesson)
+    }
   }
+}
+
+// With only some of a morning's children seated, each of the others can still take their seat.
+proof fn rest_is_open(some_seated: Term, all_seated: Term, learner: PupilId, lesson: Lesson) {
+  require is_same_morning(all_seated, some_seated) and all_seated.seats[learner] == lesson
+  require every pupil in 0..class_size {
+    some_seated.seats[pupil] is none or some_seated.seats[pupil] == all_seated.seats[pupil]
+  }
+
+  claim is_open_to(some_seated, learner, lesson)
+
+  prove some_seated.seats.with_item_at(learner, none).count(seat => seat == lesson)
+    < all_seated.seats.count(seat => seat == lesson)
 }
 
 // Takes a child out of their circle. If they lead it, it breaks up.
