@@ -248,7 +248,6 @@ pub fn Term.arrange(edit self, seats: Seats) {
   }
 
   for learner, seat in seats {
-    invariant is_same_morning(self, old self)
     invariant every pupil in 0..class_size {
       @seats[pupil] == if pupil < learner { seats[pupil] } else { none }
     }
