@@ -11,7 +11,7 @@ pub data Outcome { score: Int, left_behind: Headcount }
 
 pub type Standing = beat | matched | fell_short | left_behind(Headcount)
 
-// This is the ticket's rule in its own words. Keep it apart from `is_better_than`, which it checks.
+// This is README.md's rule in its own words. Keep it apart from `is_better_than`, which it checks.
 pub spec fn displaces(outcome: Outcome, best: Outcome?) -> Bool {
   best is not some(standing)
     or outcome.left_behind < standing.left_behind

@@ -48,7 +48,7 @@ test "a term that's taken back to an empty first morning leaves the book" {
   expect game.book.entries.is_empty()
 }
 
-// A slow, plain model of the book, from the ticket's words. It keeps whole mornings, not diaries.
+// A slow, plain model of the book, from README.md's words. It keeps whole mornings, not diaries.
 data Record { class_number: Int, mornings: List<Term> = [], outcomes: List<Outcome> = [] }
 
 fn Record.best(self) -> Outcome? {
