@@ -1,10 +1,10 @@
 # Notes
 
 ## Open questions about the spec
-- Is dropping a term a change, for the order of the book's page? It's taken to be one, so a class
-  that keeps its best moves to the top, and stays chosen.
-- Should the game refuse to start if the book's folder is missing and can't be made? It's taken as
-  an empty book that can't be written, so play goes on, and the first change says "Not saved".
+- What should `p` do with a remembered seat that today's rules refuse, as when an earlier day was
+  changed and the helper no longer knows the topic, or today's own circles are in the way? Rules 1
+  and 2 come first, so that child gets no seat and the others are put back. If a circle has too few
+  places left, they go in register order.
 
 ## Rules that must always hold
 1. A child learns a skill only from someone who knew it that morning and shares a language with
@@ -31,6 +31,9 @@
 14. Playing or dropping one class's term never changes another class's term or best.
 15. A book that can't be read, is damaged or holds a term that the rules don't allow is left
     untouched, and so is one that another game is using.
+16. After going back over any number of mornings that each had someone seated, and changing nothing,
+    `t` with `p` on each later morning gives exactly the term that was left.
+17. `p` never moves a child who's already seated, and never changes the day or what anyone knows.
 
 ## Other rules that a player would notice
 - One lesson is enough to learn a skill, and a child can take it again while it's fading.
@@ -42,13 +45,20 @@
   count toward the score.
 - The header shows what the score will be tonight, if today's circles would change it.
 - Going back a day costs nothing, and works from the report too. Nothing in a term is left to chance.
-- Going back drops the circles that were arranged since, and there's no going forward again.
+- Going back remembers the circles of the morning that it leaves, for `p`, if anyone is seated. On
+  day 1 `u` leaves no morning, so nothing is ever remembered for that day.
+- Remembered circles last until a class is opened (as `r` does), the open term is dropped or the game
+  ends. Going all the way back to an empty day 1 keeps them, though the term leaves the book.
+- A `p` that seats nobody does nothing at all, and leaves the highlighted leader as it was.
 - `q` asks only while the screen says "Not saved". Ctrl-C never asks.
 - A key that leaves the circles and the day as they were isn't a change. It doesn't move a class up
   the book's page, and it doesn't try a failed save again.
+- Dropping a term is a change, so a class that keeps its best moves to the top, and stays chosen.
 - A class with no best leaves the book when its term is back at day 1 with nobody seated.
 - The book's page opens with its first row chosen, and the choice stops at each end of the list.
 - A random class may be one that's in the book, and then its unfinished term is taken up.
+- If the book's folder is missing and can't be made, play goes on with an empty book, and the first
+  change says "Not saved".
 - If the book's folder is removed during play, the next change makes it again. But if another game
   has begun a book there meanwhile, that one is left alone, and this game says "Not saved".
 - With no `--book` and no home folder, the game says so and exits with 1.
