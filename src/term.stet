@@ -266,6 +266,17 @@ pub fn Term.arrange(edit self, seats: Seats) {
   }
 }
 
+// Gives each child who has no seat the one that they have in `seats`, in register order. The
+// morning may have changed since those were arranged, so a seat that the rules now refuse is passed
+// over.
+pub fn Term.put_back(edit self, seats: Seats) {
+  for learner, seat in seats {
+    if @seats[learner] is none and seat is some(lesson) and @refusal(learner, lesson) is none {
+      @seats[learner] = lesson
+    }
+  }
+}
+
 // With only some of a morning's children seated, each of the others can still take their seat.
 proof fn rest_is_open(some_seated: Term, all_seated: Term, learner: PupilId, lesson: Lesson) {
   require is_same_morning(all_seated, some_seated) and all_seated.seats[learner] == lesson

@@ -1,6 +1,7 @@
 import ./classroom {
   beginners, from_helper, from_teacher, inti, nina, rosa, sample_class, tupaq, wara,
 }
+import ./diary { circles }
 
 test "a lesson needs a shared language, a leader who knows it, and its prerequisites" {
   var term = Term.new(sample_class())
@@ -102,4 +103,45 @@ test "in any class, the teacher can reach every child through at most one classm
   for pupil in register {
     expect direct.count(helper => term.shared_language(pupil, :helper(helper)) is not none) >= 2
   }
+}
+
+test "circles are put back around a child who already has a seat" {
+  var term = Term.new(sample_class())
+  (moved, other) = (beginners[0], beginners[1])
+  term.seat(moved, from_helper(tupaq, :letters))
+  term.put_back(circles([(moved, from_teacher(:letters)), (other, from_teacher(:letters))]))
+  expect term.seats
+    == circles([(moved, from_helper(tupaq, :letters)), (other, from_teacher(:letters))])
+}
+
+test "a seat that the child's or the helper's knowledge no longer allows isn't put back" {
+  refused = each(
+    (wara, from_helper(nina, :letters)),     // Nina doesn't know it.
+    (beginners[1], from_teacher(:reading)),  // This child has no Letters.
+    (tupaq, from_teacher(:letters)),         // He's already sure of it.
+  )
+  allowed = (beginners[0], from_helper(rosa, :letters))
+  var term = Term.new(sample_class())
+  term.put_back(circles([refused, allowed]))
+  expect term.seats == circles([allowed])
+}
+
+test "nor is one that today's circles are in the way of" {
+  (today, refused) = each(
+    ((nina, from_teacher(:counting)), (beginners[1], from_teacher(:letters))),
+    ((inti, from_teacher(:reading)), (beginners[1], from_helper(inti, :letters))),
+    ((beginners[1], from_helper(inti, :letters)), (inti, from_teacher(:reading))),
+  )
+  allowed = (beginners[0], from_helper(rosa, :letters))
+  var term = Term.new(sample_class())
+  term.seat(today.0, today.1)
+  term.put_back(circles([refused, allowed]))
+  expect term.seats == circles([today, allowed])
+}
+
+test "the places that are left in a circle go in register order" {
+  var term = Term.new(sample_class())
+  term.seat(beginners[6], from_teacher(:letters))
+  term.put_back(circles(beginners[..4].map(learner => (learner, from_teacher(:letters)))))
+  expect term.learners(:teacher) == [beginners[0], beginners[1], beginners[2], beginners[6]]
 }
