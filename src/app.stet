@@ -5,7 +5,8 @@ import ./score
 import ./skills { Skill, skill_count }
 import ./substitute
 import ./term {
-  Leader, Lesson, Term, everyone, frees_only, is_morning_after, is_open_to, is_same_morning,
+  Day, Leader, Lesson, Seats, Term, everyone, frees_only, is_morning_after, is_open_to,
+  is_same_morning,
 }
 
 pub type App {
@@ -15,6 +16,9 @@ pub type App {
   pub readonly term: Term,
   // Each earlier morning, with the circles that were taught that day.
   pub readonly past: List<Term> = [],
+  // The circles that each day had when the player last went back from it with anyone seated. They
+  // aren't in the diary, so they last only while this term stays open.
+  pub readonly remembered: Map<Day, Seats> = Map(),
   // The cursor is on this pupil's row, in this skill's column.
   pub readonly pupil: PupilId,
   pub readonly skill: Skill,
@@ -44,7 +48,9 @@ pub type App {
   }
 
   // Looking around moves nobody.
-  claim every method except [seat, unseat, seat_the_rest, teach, undo_day] { @term == old @term }
+  claim every method except [seat, unseat, seat_the_rest, put_back, teach, undo_day] {
+    @term == old @term
+  }
 
 pub fn App.new(class_number: Int) -> App {
   claim result.class_number == class_number
@@ -89,7 +95,7 @@ pub fn App.diary(self) -> Diary? {
 }
 
 pub fn App.has_unfinished_term(self) -> Bool {
-  has_begun = @term.day > 1 or @term.seats.any(seat => seat is not none)
+  has_begun = @term.day > 1 or @term.has_circles()
   has_begun and not @term.is_over()
 }
 
@@ -148,6 +154,14 @@ pub fn App.seat_the_rest(edit self) {
   @choice = 0
 }
 
+pub fn App.remembered_today(self) -> Seats? { @remembered.get(@term.day) }
+
+pub fn App.put_back(edit self) {
+  before = @term.seats
+  @term.put_back(@remembered_today() else return)
+  if @term.seats != before { @choice = 0 }
+}
+
 pub fn App.teach(edit self) {
   proved require not @term.is_over()
 
@@ -158,11 +172,13 @@ pub fn App.teach(edit self) {
   @choice = 0
 }
 
-// Goes back to yesterday morning, with its circles as they were arranged.
+// Goes back to yesterday morning, with its circles as they were arranged, and remembers today's.
 pub fn App.undo_day(edit self) {
   claim if (old @term).day > 1 { @past + [@term] == old @past } else { self == old self }
 
-  @term = @past.pop() else return
+  yesterday = @past.pop() else return
+  if @term.has_circles() { @remembered[@term.day] = @term.seats }
+  @term = yesterday
   @choice = 0
 }
 

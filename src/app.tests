@@ -29,6 +29,52 @@ test "going back from the report gives each morning in turn, whatever is rearran
   expect mornings.size == 12 and app.past.is_empty()
 }
 
+test "going back remembers a morning's circles in place of older ones, unless it has none" {
+  var app = App.new(7)
+  app.teach()
+  app.seat_the_rest()
+  first = app.term.seats
+  app.undo_day()
+  app.teach()
+  expect not app.term.has_circles() and app.remembered_today() == first
+
+  app.undo_day()
+  app.teach()
+  expect app.remembered_today() == first
+
+  app.seat()
+  second = app.term.seats
+  app.undo_day()
+  app.teach()
+  app.put_back()
+  expect second != first and app.term.seats == second and app.remembered_today() == second
+}
+
+test "nothing is remembered for the first day, which can't be left, or for the report" {
+  var app = App.new(7)
+  app.seat_the_rest()
+  app.undo_day()
+  while not app.term.is_over() { app.teach() }
+  app.undo_day()
+  expect app.remembered.is_empty()
+}
+
+test "putting back leaves the highlighted leader alone, unless it seats someone" {
+  var app = App.new(7)
+  app.teach()
+  app.seat()
+  app.undo_day()
+  app.teach()
+  app.choose_next_leader()
+  expect app.choice == 1
+  app.put_back()
+  expect app.choice == 0
+
+  app.choose_next_leader()
+  app.put_back()
+  expect app.choice == 1
+}
+
 test "a term has a diary from its first seat until the report" {
   var app = App.new(7)
   expect app.diary() is none
@@ -42,7 +88,13 @@ test "a term has a diary from its first seat until the report" {
   }
 }
 
-type Step = seat(columns: u8, rows: u8) | free(rows: u8) | seat_the_rest | teach | undo_day
+type Step =
+  | seat(columns: u8, rows: u8)
+  | free(rows: u8)
+  | seat_the_rest
+  | put_back
+  | teach
+  | undo_day
 
 test "any unfinished term is taken up exactly, with its earlier mornings" (
   number: Int,
@@ -62,6 +114,7 @@ test "any unfinished term is taken up exactly, with its earlier mornings" (
         app.unseat()
       }
       :seat_the_rest => app.seat_the_rest()
+      :put_back => app.put_back()
       :teach => if not app.term.is_over() { app.teach() }
       :undo_day => app.undo_day()
     }

@@ -12,6 +12,7 @@ pub type Move =
   | seat
   | unseat
   | seat_the_rest
+  | put_back
   | teach
   | undo_day
 
@@ -88,6 +89,7 @@ pub fn Game.play(edit self, move: Move) {
     :seat => @app.seat()
     :unseat => @app.unseat()
     :seat_the_rest => @app.seat_the_rest()
+    :put_back => @app.put_back()
     :teach => @app.teach()
     :undo_day => @app.undo_day()
   }

@@ -35,7 +35,7 @@ test "a move that leaves the circles and the day alone doesn't count as a change
   game.play(:teach)
   game.open(7)
   game.play(:move_cursor(0, 1))
-  game.play(each(Move.choose_next_leader, Move.unseat, Move.undo_day))
+  game.play(each(Move.choose_next_leader, Move.unseat, Move.put_back, Move.undo_day))
   expect game.book.classes() == [2, 7]
   game.play(:teach)
   expect game.book.classes() == [7, 2]

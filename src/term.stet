@@ -163,6 +163,8 @@ pub fn Term.new(take pupils: Class) -> Term {
 
 pub fn Term.is_over(self) -> Bool { @day > term_days }
 
+pub fn Term.has_circles(self) -> Bool { @seats.any(seat => seat is not none) }
+
 pub fn Term.name(self, leader: Leader) -> Str {
   match leader {
     :teacher => "Teacher"
