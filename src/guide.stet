@@ -55,9 +55,9 @@ fn sections() -> List<(Text, Text)> {
     A child who ends below it is left behind, and then you can't win.
     """
   playing = """
-    Move to a child and a skill with the arrows. Tab picks who teaches
-    it, and Enter seats the child. x frees a child, s lets a substitute
-    seat the rest, t teaches the day, and u takes a day back.
+    Arrows pick a child and a skill, Tab who teaches it, and Enter seats
+    the child. x frees one, s lets a substitute seat the rest, t teaches
+    the day, u takes a day back, and p puts back the circles you had.
     """
   [
     ("Circles", circles),

@@ -13,6 +13,7 @@ const heading_row = 2
 const first_pupil_row = 3
 const first_skill_column = 20
 const skill_width = 4
+const remembered_column = 28
 const floor_column = 51
 const gain_column = 56
 const circles_column = 62
@@ -29,6 +30,10 @@ table language_color(language: Language) -> tui.Color {
 pub fn draw(edit frame: Frame, app: App) {
   draw_header(edit frame, app.term)
   frame.put(1, 1, "Class {app.class_number}", ink.faint)
+  if app.remembered_today() is not none {
+    frame.put(remembered_column, 1, "p: remembered circles", ink.good)
+  }
+
   frame.put(floor_column, 1, "Floor {ink.signed(app.floor)}", ink.faint)
   frame.put(circles_column, 1, "To beat {app.score_to_beat}", ink.faint)
   draw_register(edit frame, app)

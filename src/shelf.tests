@@ -8,7 +8,7 @@ import server/scenarios {
 }
 import ./book { forbidden_book }
 import ./main
-import ./view { book_rows, new_game, play }
+import ./view { book_rows, circles_shown, day_3_circles, names_p, new_game, no_circles, play }
 
 with scenarios
 
@@ -61,6 +61,21 @@ test "a term comes back with its circles and its earlier mornings, after q or a 
     yesterday = press(game, "u").text()
     expect yesterday.contains("Day 2 of 12")
     expect teachers_circle(yesterday) == "Teacher: Reading ├ Rumi ├ Julia ├ Urpi └ Yaku"
+  })
+}
+
+test "circles that were put back are saved, and those that were only remembered aren't" {
+  on_a_machine(() => {
+    first = start_game("--class 7")
+    expect names_p(press(first, "\rstststsuutp"))
+    if each(false, true) { first.signal(:kill) } else { quit(first) }
+    wait(1s)
+
+    game = start_game()
+    today = press(game, "")
+    expect today.text().contains("Day 3 of 12") and circles_shown(today) == day_3_circles
+    expect not names_p(today) and not names_p(press(game, "t"))
+    expect circles_shown(press(game, "p")) == no_circles
   })
 }
 

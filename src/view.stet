@@ -124,6 +124,7 @@ fn handle_morning_keys(edit game: Game) {
   if ui.is_pressed(:enter) or is_typed(' ') { game.play(:seat) }
   if is_backspace_pressed() or is_typed('x') { game.play(:unseat) }
   if is_typed('s') { game.play(:seat_the_rest) }
+  if is_typed('p') { game.play(:put_back) }
   if is_typed('t') { game.play(:teach) }
 }
 

@@ -676,3 +676,131 @@ test "the widest row fits" {
   [row] = book_rows(play(edit game, "t".repeat(12) + "ub")) else panic("there's one class")
   expect row.starts_with("▸ -9223372036854775808 12 ") and row.ends_with(" 12 left behind")
 }
+
+// Returns class 7 on day 3 with nobody seated, after going back from day 4 to day 2.
+fn back_on_day_3() -> Game {
+  var game = new_game(7)
+  _ = play(edit game, "stststsuut")
+  game
+}
+
+// Returns the list of circles as one line, without the children who are alone or away.
+pub fn circles_shown(frame: Frame) -> Text {
+  rows = frame.text().lines()[3..16].map(line => columns_of(line, 62, 80))
+  rows
+    .filter(row => not (row.is_empty() or row.ends_with("alone") or row.ends_with("market")))
+    .join(" ")
+}
+
+pub fn names_p(frame: Frame) -> Bool { frame.text().contains("p: remembered circles") }
+
+pub const no_circles = "Teacher: free"
+const sums_circle = "Teacher: Sums ├ Urpi ├ Elena ├ Killa └ Mayta"
+pub const day_3_circles = "{sums_circle} Rumi: Reading ├ Pablo └ Chaska"
+
+test "p puts back each day's circles, as far as the day that was left" {
+  var game = back_on_day_3()
+  empty = play(edit game, "")
+  expect empty.text().contains("Day 3 of 12") and empty.text().contains("Score 3 → 0")
+  expect names_p(empty) and circles_shown(empty) == no_circles
+
+  third = play(edit game, "p")
+  expect circles_shown(third) == day_3_circles and third.text().contains("Score 3 → 2")
+  before = game
+  expect names_p(play(edit game, "p")) and game == before
+
+  fourth = play(edit game, "tp")
+  expect fourth.text().contains("Day 4 of 12") and fourth.text().contains("Score 2 → 4")
+  expect circles_shown(fourth).starts_with("Teacher: Reading ├ Elena ├ Killa ├ Mayta └ Sami")
+  expect not names_p(play(edit game, "t")) and circles_shown(play(edit game, "p")) == no_circles
+}
+
+test "a whole term that was taken back is put back, and its circles outlast the report" {
+  var game = new_game(7)
+  _ = play(edit game, usual_term)
+  had = game.app
+  for _ in 0..2 {
+    report_frame = play(edit game, "u".repeat(12) + "t" + "pt".repeat(11))
+    expect report_frame.text().contains("Score 21,")
+    expect best_line(report_frame) == "Your best for this class is still 21 (matched)."
+    expect game.app.term == had.term and game.app.past == had.past
+  }
+}
+
+test "after one seat is changed, the later days get their old circles and a new score" {
+  var game = new_game(7)
+  _ = play(edit game, usual_term)
+  had = game.app.past
+  expect play(edit game, "uuu").text().contains("Day 10 of 12")
+  screen = play(edit game, keys_to(game.app, "Chaska") + "xtptpt").text()
+  expect game.app.past[10].seats == had[10].seats and game.app.past[11].seats == had[11].seats
+  expect screen.contains("Score 19, from the three who gained least: Killa +6, Pablo +6, Rumi +7.")
+  expect not screen.lower_ascii().contains("left behind")
+}
+
+test "a child who already has a seat keeps it through p" {
+  var game = back_on_day_3()
+  expect circles_shown(play(edit game, "\t\t\r")) == "{no_circles} Julia: Letters └ Chaska"
+  expect circles_shown(play(edit game, "p"))
+    == "{sums_circle} Rumi: Reading └ Pablo Julia: Letters └ Chaska"
+}
+
+test "leaving an empty morning keeps what's remembered, and leaving any other replaces it" {
+  var game = back_on_day_3()
+  expect circles_shown(play(edit game, "utp")) == day_3_circles
+  again = play(edit game, keys_to(game.app, "Chaska") + "xutp")
+  expect circles_shown(again) == "{sums_circle} Rumi: Reading └ Pablo"
+  expect again.text().contains("Chaska: alone")
+}
+
+test "p does nothing on the other pages, and the circles outlast a look at them" {
+  var game = back_on_day_3()
+  expect circles_shown(play(edit game, each("bp\x1b", "?p\r", "bdpnb"))) == no_circles
+  expect circles_shown(play(edit game, "p")) == day_3_circles
+}
+
+test "p does nothing at the report, or on a day with nothing remembered" {
+  var game = back_on_day_3()
+  expect not names_p(play(edit game, each("t".repeat(10), "tt\t", "uu\t")))
+  before = game
+  _ = play(edit game, "p")
+  expect game == before
+}
+
+test "remembered circles are forgotten when a class is opened, or this term is dropped" {
+  var game = back_on_day_3()
+  third = play(edit game, each("b\r", "bnb\r", "t".repeat(10) + "rstst", "bdybstst"))
+  expect third.text().contains("Class 7 ") and third.text().contains("Day 3 of 12")
+  expect not names_p(third) and circles_shown(play(edit game, "p")) == no_circles
+}
+
+test "they outlast dropping another class's term, and going back to an empty first day" {
+  var game = new_game(2)
+  _ = play(edit game, "st")
+  game.open(7)
+  _ = play(edit game, "t\ru")
+  expect game.book.classes() == [2] and play(edit game, "bdy").text().contains("No classes yet")
+  expect circles_shown(play(edit game, "btp")) == "Teacher: Letters └ Chaska"
+}
+
+test "p leaves out the seats that a change to an earlier day has ruled out" {
+  var game = back_on_day_3()
+  _ = play(edit game, "u")
+
+  // Rumi learned Reading on day 2, so without that lesson he has none to pass on.
+  expect circles_shown(play(edit game, keys_to(game.app, "Rumi") + "xtp")) == sums_circle
+  expect Book.from_bytes(game.book.to_bytes()) == game.book
+}
+
+test "the notice of remembered circles fits beside the widest class number" {
+  var game = new_game(Int.min_value())
+  expect play(edit game, "tsut")
+    .text()
+    .lines()[1]
+    .starts_with(" Class -9223372036854775808 p: remembered circles  Floor +")
+}
+
+test "the guide names p, and leaves room for the notice of an unsaved book" {
+  lines = screen_after("?").lines().map(line => "{line}")
+  expect lines[18].ends_with("p puts back the circles you had.") and lines[22].is_empty()
+}
