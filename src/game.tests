@@ -1,5 +1,5 @@
 import ./book { idle_term }
-import ./term { Term }
+import ./term { Seats, Term }
 
 // Returns a game that's in the middle of this term, and has nothing else in its book. A
 // hand-made class can't be opened again from there, since its number deals other children.
@@ -65,6 +65,8 @@ type Step =
   | free(rows: u8)
   | teach
   | undo_day
+  | put_back
+  | change_earlier_day(days_back: u8, rows: u8)
   | finish(idle_days: u8)
 
 fn moves_for(step: Step) -> List<Move> {
@@ -74,6 +76,14 @@ fn moves_for(step: Step) -> List<Move> {
     :free(rows) => [:move_cursor(0, rows), :unseat]
     :teach => [:teach]
     :undo_day => [:undo_day]
+    :put_back => [:put_back]
+    :change_earlier_day(days_back, rows) => List.filled(days_back % 13, Move.undo_day)
+      + [Move.move_cursor(0, rows), Move.unseat]
+      + List.filled_by(2 * (days_back % 13), at => if at % 2 == 0 {
+        Move.teach
+      } else {
+        Move.put_back
+      })
     :finish(idle_days) => List.filled(idle_days % 4, Move.teach)
       + List.filled_by(24, at => if at % 2 == 0 { Move.seat_the_rest } else { Move.teach })
   }
@@ -150,4 +160,63 @@ test "over any play, drops and restarts, the book agrees with a plain model" (st
     expect game.app.term.is_over()
       or mornings_of(game.app) == record_of(records, game.app.class_number).mornings
   }
+}
+
+// A plain model of what `u` remembers and `p` puts back, from README.md's words. It lists every
+// morning that was left, and seats the children one at a time, as the player would.
+fn last_circles(left: [Term], day: Int) -> Seats? {
+  left.last_where(morning => morning.day == day and morning.seats != [none; 12])?.seats
+}
+
+fn seated_by_hand(take morning: Term, seats: Seats?) -> Term {
+  for learner, seat in seats else [none; 12] {
+    if morning.seats[learner] is none and seat is some(lesson) {
+      morning.seat(learner, lesson) catch _ {}
+    }
+  }
+
+  morning
+}
+
+fn play_and_compare(edit game: Game, edit left: List<Term>, move: Move) {
+  if game.app.term.is_over() and move is not :undo_day { return }
+  before = game.app.term
+  game.play(move)
+  if game.app.term.day < before.day { left.push(before) }
+  if move is :put_back {
+    expect game.app.term == seated_by_hand(before, last_circles(left, before.day))
+  }
+
+  expect game.app.remembered_today() == last_circles(left, game.app.term.day)
+}
+
+test "over any play, the circles that are put back agree with a plain model, and can be saved" (
+  steps: List<Step>,
+) {
+  set_time_limit(120s)
+  var game = Game.new(Book.new(), 1), left = List<Term>()
+  for step in [Step.finish(0)] + steps.first_items(20) {
+    for move in moves_for(step) { play_and_compare(edit game, edit left, move) }
+    match step {
+      :open(number) => {
+        game.open(number)
+        left.clear()
+      }
+      :drop(number) => {
+        if number == game.app.class_number and game.app.has_unfinished_term() { left.clear() }
+        game.drop_term(number)
+      }
+      :restart => {
+        game = Game.new(Book.from_bytes(game.book.to_bytes()), game.app.class_number)
+        left.clear()
+      }
+      else => {}
+    }
+
+    for day in 1..=13 {
+      expect game.app.remembered.get(day) == last_circles(left, day)
+    }
+  }
+
+  expect Book.from_bytes(game.book.to_bytes()) == game.book
 }

@@ -68,6 +68,9 @@ fn play_a_term() {
 
   game.press("st", "You matched the substitute")
   game.press("", "New best for this class")
+  game.press("u".repeat(12), "Day 1 of 12")
+  game.press("t", "p: remembered circles")
+  game.press("pt".repeat(11), "You matched the substitute")
   game.quit()
 }
 
@@ -83,7 +86,8 @@ fn play_with_a_full_book() {
 
   var game = start()
   game.press("", "Class 9999")
-  game.press("t", "End-of-term report")
+  game.press("sut", "p: remembered circles")
+  game.press("pt", "End-of-term report")
   game.press("b", "Rows 1 to 18 of 9999")
   game.press("jdy", "Rows 1 to 18 of 9998")
   game.quit()
