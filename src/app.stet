@@ -5,8 +5,8 @@ import ./score
 import ./skills { Skill, skill_count }
 import ./substitute
 import ./term {
-  Day, Leader, Lesson, Seats, Term, everyone, frees_only, is_morning_after, is_open_to,
-  is_same_morning,
+  Day, Leader, Lesson, Seats, Term, all_are_put_back, everyone, frees_only, is_morning_after,
+  is_open_to, is_same_morning, puts_back,
 }
 
 pub type App {
@@ -52,8 +52,11 @@ pub type App {
     @term == old @term
   }
 
+  // Only going back changes what's remembered.
+  claim every method except [undo_day] { identical(@remembered, old @remembered) }
+
 pub fn App.new(class_number: Int) -> App {
-  claim result.class_number == class_number
+  claim result.class_number == class_number and result.remembered.is_empty()
   claim result.term == Term.new(class.deal(class_number))
   claim result.score_to_beat == score.of(substitute.whole_term(class.deal(class_number)))
   claim result.floor == score.floor_set_by(substitute.whole_term(class.deal(class_number)))
@@ -79,7 +82,7 @@ pub fn App.new(class_number: Int) -> App {
 // Takes a term up where its diary ends. It fails if the rules don't allow that term.
 pub fn App.resume(class_number: Int, days: Diary) -> App {
   claim if succeeds {
-    result.class_number == class_number and result.diary() == days
+    result.class_number == class_number and result.diary() == days and result.remembered.is_empty()
   }
 
   fresh = App.new(class_number)
@@ -129,7 +132,7 @@ pub fn App.seat(edit self) {
   claim if (old self).leaders().get(old @choice) is some(leader) {
     @term.seats == (old @term).seats.with_item_at(old @pupil, Lesson { leader, skill: old @skill })
   } else {
-    self == old self
+    identical(self, old self)
   }
 
   leader = @leaders().get(@choice) else return
@@ -157,6 +160,14 @@ pub fn App.seat_the_rest(edit self) {
 pub fn App.remembered_today(self) -> Seats? { @remembered.get(@term.day) }
 
 pub fn App.put_back(edit self) {
+  claim never panics
+  claim substitute.keeps_seats(old @term, @term)
+  claim if @remembered.get(@term.day) is some(seats) {
+    puts_back(old @term, @term, seats)
+  } else {
+    identical(self, old self)
+  }
+
   before = @term.seats
   @term.put_back(@remembered_today() else return)
   if @term.seats != before { @choice = 0 }
@@ -174,7 +185,15 @@ pub fn App.teach(edit self) {
 
 // Goes back to yesterday morning, with its circles as they were arranged, and remembers today's.
 pub fn App.undo_day(edit self) {
-  claim if (old @term).day > 1 { @past + [@term] == old @past } else { self == old self }
+  claim if (old @term).day > 1 { @past + [@term] == old @past } else { identical(self, old self) }
+
+  // The morning that's left is remembered if anyone is seated, and no other day's circles change.
+  claim every day: Day {
+    is_left = 1 < day
+      and day == (old @term).day
+      and any seat in (old @term).seats { seat is not none }
+    @remembered.get(day) == if is_left { (old @term).seats } else { (old @remembered).get(day) }
+  }
 
   yesterday = @past.pop() else return
   if @term.has_circles() { @remembered[@term.day] = @term.seats }
@@ -193,6 +212,51 @@ pub fn undo_reverses_teaching(morning: App, take later: App) -> Bool {
   if later.past != taught.past { return true }
   later.undo_day()
   later.term == morning.term and later.past == morning.past
+}
+
+// After going back to any earlier day over mornings that each had someone seated, teaching and
+// putting back each later morning gives exactly the term that was left. It may be at its report.
+pub fn putting_back_reverses_undoing(left: App, day: Day) -> Bool {
+  claim result
+
+  mornings = left.past + [left.term]
+  if day > left.term.day { return true }
+  if left.term.is_over() and left.term.has_circles() { return true }  // Game rules this out.
+  if mornings[day..].any(morning => not morning.is_over() and not morning.has_circles()) {
+    return true
+  }
+
+  var app = copy left
+  while app.term.day > day {
+    invariant day <= app.term.day <= left.term.day
+    invariant app.past + [app.term] == mornings[..app.term.day]
+    invariant every later in app.term.day..mornings.size {
+      mornings[later].is_over() or app.remembered.get(later + 1) == mornings[later].seats
+    }
+
+    app.undo_day()
+  }
+
+  while app.term.day < left.term.day {
+    invariant day <= app.term.day <= left.term.day
+    invariant app.past + [app.term] == mornings[..app.term.day]
+    invariant every later in day..mornings.size {
+      mornings[later].is_over() or app.remembered.get(later + 1) == mornings[later].seats
+    }
+
+    spec next = mornings[app.term.day]
+    app.teach()
+    prove is_same_morning(next, app.term)
+    if not app.term.is_over() {
+      spec empty = app.term
+      app.put_back()
+      proof all_are_put_back(empty, app.term, next)
+    }
+
+    prove app.term == next
+  }
+
+  app.term == left.term and app.past == left.past
 }
 
 // Any unfinished term of a class that was dealt is taken up from its diary exactly as it was left,

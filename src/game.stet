@@ -33,6 +33,9 @@ pub type Game {
   // The book always has the term that's open, exactly as it stands.
   claim @book.days(@app.class_number) == @app.diary()
 
+  // Nobody is seated at the report.
+  claim not (@app.term.is_over() and @app.term.has_circles())
+
   // Whatever changes the book is counted, and so is saved.
   claim every method { identical(@book, old @book) or @changes > old @changes }
   claim every method { keeps_bests(old @book, @book) }
@@ -51,7 +54,7 @@ pub fn Game.new(take book: Book, class_number: Int?) -> Game {
 
 fn take_up(book: Book, class_number: Int) -> App {
   claim result.class_number == class_number and result.diary() == book.days(class_number)
-  claim result.term.pupils_at_start == class.deal(class_number)
+  claim result.term.pupils_at_start == class.deal(class_number) and result.remembered.is_empty()
 
   days = book.days(class_number) else return App.new(class_number)
   App.resume(class_number, days) catch _ { panic("the book holds only terms that the rules allow") }
@@ -59,7 +62,7 @@ fn take_up(book: Book, class_number: Int) -> App {
 
 // Takes up this class's unfinished term, or else begins day 1.
 pub fn Game.open(edit self, class_number: Int) {
-  claim @app.class_number == class_number
+  claim @app.class_number == class_number and @app.remembered.is_empty()
 
   @app = take_up(@book, class_number)
   @page = :term
@@ -134,6 +137,9 @@ pub fn Game.drop_term(edit self, class_number: Int) {
   claim @book.best(class_number) == (old @book).best(class_number)
   claim changes_only(old @book, @book, class_number)
   claim class_number == (old @app).class_number or @app == old @app
+  claim if class_number == @app.class_number and (old @app).has_unfinished_term() {
+    @app.remembered.is_empty()
+  }
 
   if @book.days(class_number) is none { return }
   @book.keep_term(class_number, @book.entries[class_number].score_to_beat, none)

@@ -272,10 +272,48 @@ pub fn Term.arrange(edit self, seats: Seats) {
 // morning may have changed since those were arranged, so a seat that the rules now refuse is passed
 // over.
 pub fn Term.put_back(edit self, seats: Seats) {
+  claim never panics
+  claim puts_back(old self, self, seats)
+
   for learner, seat in seats {
+    invariant is_same_morning(self, old self)
+    invariant every pupil in 0..class_size {
+      if pupil < learner {
+        is_put_back(old self, self, pupil, seats[pupil])
+      } else {
+        @seats[pupil] == (old @seats)[pupil]
+      }
+    }
+
     if @seats[learner] is none and seat is some(lesson) and @refusal(learner, lesson) is none {
       @seats[learner] = lesson
     }
+  }
+}
+
+// A child who had a seat keeps it. Any other has their old one, unless that isn't open to them.
+pub spec fn puts_back(before: Term, after: Term, seats: Seats) -> Bool {
+  every pupil in 0..class_size { is_put_back(before, after, pupil, seats[pupil]) }
+}
+
+spec fn is_put_back(before: Term, after: Term, pupil: PupilId, seat: Lesson?) -> Bool {
+  if before.seats[pupil] is none and seat is some(lesson) {
+    after.seats[pupil] == lesson
+      or (after.seats[pupil] is none and not is_open_to(after, pupil, lesson))
+  } else {
+    after.seats[pupil] == before.seats[pupil]
+  }
+}
+
+// An empty morning gets back all of the circles that were arranged on it.
+pub proof fn all_are_put_back(empty: Term, after: Term, played: Term) {
+  require not empty.has_circles() and is_same_morning(played, after)
+  require puts_back(empty, after, played.seats)
+
+  claim after.seats == played.seats
+
+  prove every pupil in 0..class_size { after.seats[pupil] == played.seats[pupil] } by {
+    if played.seats[pupil] is some(lesson) { rest_is_open(after, played, pupil, lesson) }
   }
 }
 
