@@ -276,7 +276,6 @@ pub fn Term.put_back(edit self, seats: Seats) {
   claim puts_back(old self, self, seats)
 
   for learner, seat in seats {
-    invariant is_same_morning(self, old self)
     invariant every pupil in 0..class_size {
       if pupil < learner {
         is_put_back(old self, self, pupil, seats[pupil])
