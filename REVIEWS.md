@@ -1,0 +1,56 @@
+# Reviews
+
+## 2027-01-08, after the key `p`
+
+I found two bugs, both about the book's file, and none in the game's rules or in `p`.
+
+### Bugs
+
+**1. A book that's replaced during play is overwritten without warning, and its classes are lost.**
+- Input: with `--book A --class 2`, press Enter, then `s` and `t` twelve times, and quit. Start with
+  `--book B --class 7`, and press Enter, `s` and `t`. While that game runs, do `cp A/book B/book` (or
+  `mv`), as restoring a backup or syncing from another computer would. Press `s` and `q`, start on B
+  again, and press `b`.
+- Right answer: class 2 still has its best of 21, since playing one class never changes another's
+  best (rule 14 in NOTES.md). Where the whole folder is replaced, the game does leave the new book
+  alone, and says "Not saved".
+- What it did: it showed no notice, and `q` didn't ask. The book lists only class 7.
+
+**2. A book that's a link to another folder is refused with an extra line, meant for a programmer.**
+This one is minor, and loses nothing.
+- Input: with a sound book in A, do `mkdir L; ln -s ../A/book L/book`, and start with `--book L`. The
+  usual folder does the same. A link to the whole folder works.
+- Right answer: it opens the book, or else says in one line that it can't, as README.md promises.
+- What it did: it exited with 1, after two lines. The first is some 350 characters long, begins
+  `Limits: denied a read of "L/book"`, and tells the player to edit package.stet. The second says
+  "can't be read: access is denied", though the player may read the file.
+
+### For the owner to decide
+
+Each of these follows the ticket or NOTES.md, but can cost a player work. All are in class 7.
+- **`p` doesn't say that it skipped a seat, and the next `u` forgets that seat for good.** Play two
+  days with `s` and `t`, and press `s`: Pablo is with Rumi. Press `u` twice, `x` on Julia, and `t`,
+  `p`, `t`, `p`. Pablo is alone on day 3, with no message. Now press `u` twice and `s`, which makes
+  day 1 as it was, and `t`, `p`, `t`, `p`. He's still alone. Should `p` count the seats that it skips?
+- **One seat replaces a whole remembered morning.** Back on day 3, as in the ticket's case 4, seat
+  Chaska and press `u`, `t` and `p`. Only her new seat comes back, and the six old ones are gone.
+- **`q` doesn't ask while the later days are only remembered.** Play twelve days, press `u` nine
+  times, and quit. The circles of days 5 to 12 are gone, though until then `p` would have given them.
+- **If the book's folder is swapped for a copy of itself, no later change is saved.** With
+  `mv B old; cp -a old B` during play, the screen says "Not saved" from then on, gives no reason, and
+  offers no way to keep the term. Ctrl-C then loses those days without asking.
+
+### What I tried
+- An independent model of the rules played the built program on a terminal: 38,000 random keys in 42
+  classes, with 480 reports, 135 kills, drops and reopenings. After each move it compared knowledge,
+  circles, scores, the leaders on offer, the notice for `p`, and the report's marks and best. `p` gave
+  1,880 seats and skipped 586. Nothing differed.
+- A book cut at every length, with a bit changed in each byte, and doubled. All 853 were refused in
+  one line and left untouched.
+- The book, its folder and the folder's parent removed during play; a second game, also through a link;
+  a write that fails and later works; a closed terminal; and keys in a window that's too small.
+- Odd folder names, empty and relative settings for the usual folder, the largest and smallest class
+  numbers, and a book of 296 classes, which opens in under 0.2 s.
+- Three slips in a scratch copy, to check what README.md calls proved: a wrong floor and score to beat
+  in a term that's taken up, a wrong score to beat beside a best, and refusing every book that has a
+  class as against the rules. Every claim still held, so those jobs are only tested.
