@@ -54,3 +54,58 @@ Each of these follows the ticket or NOTES.md, but can cost a player work. All ar
 - Three slips in a scratch copy, to check what README.md calls proved: a wrong floor and score to beat
   in a term that's taken up, a wrong score to beat beside a best, and refusing every book that has a
   class as against the rules. Every claim still held, so those jobs are only tested.
+
+## 2027-01-08, a second look
+
+I found two more bugs, both about where the book is kept, and none in the game or on its screens. The
+program hasn't changed since the review above, so its two bugs still stand.
+
+### Bugs
+
+**1. Two games can play on one book through a link, and one wipes out the other's best.**
+It takes an unusual layout. The loss is that of bug 1 above, with nothing but the game writing.
+- Input: do `mkdir -p B/s; ln -s s/book B/book`. Start one game with `--book B --class 7`, and another
+  with `--book B/s --class 2`. In the second, press Enter, then `s` and `t` twelve times, and quit. In
+  the first, press Enter, `s` and `q`. Start on `B/s`, and press `b`.
+- Right answer: the second game says that the book is in use and exits with 1, or else class 2 keeps
+  its best (rules 14 and 15 in NOTES.md).
+- What it did: both games played, and the second said "New best for this class". Neither said "Not
+  saved". The book lists only class 7.
+
+**2. If a file is in the way of the book's folder, the game exits in place of saying "Not saved".**
+This one is minor, and loses nothing.
+- Input: do `touch f`, and start with `--book f/school`. The usual folder does the same with
+  `HOME=/dev/null`, as some accounts have, or if `~/.local` is a file.
+- Right answer: play goes on with an empty book, and the first change says "Not saved". The folder is
+  missing and can't be made, and both NOTES.md and the ticket say that this is "not an exit".
+- What it did: it exited with 1, after "the book in f/school can't be read: it isn't a folder".
+
+### For the owner to decide
+
+Both come from how well the substitute plays, which README.md lists as only tested.
+- **Where the substitute neglects a child, the floor lets the player do so too.** In class 8118, press
+  `s` and `t` each day. Illari ends with just the two skills known on day 1, having forgotten both
+  others that were taught, and gains +1, where everyone else gains +8 or more. The verdict is "You
+  matched the substitute", with nobody left behind. The floor is +3 or less in 60 of the 9,999 random
+  classes, and +5 to +8 in most. Should its least value be more than +1?
+- **`s` often leaves the teacher with no circle.** With `s` and `t` each day, that happens in 4,350 of
+  those classes, on up to four days. In class 9, on day 4, four children lead circles while the teacher
+  is free. A player who relies on `s` has only "Teacher: free" to show them the wasted day.
+
+### What I tried
+- The substitute's whole term in all 9,999 random classes. Nothing panicked, and `s` and `t` each day
+  always gave the score to beat. A search found a winning term in each of 128 classes: the first
+  hundred, and those with the highest floors and scores to beat.
+- The words that the last review didn't compare, against an independent model on a terminal: 9,000
+  advice panels with their reasons and "Could pass it on to", 330 mornings' news and `!1!` marks, and 30
+  reports' days helped, bars and names left behind. Nothing differed. In 5.8 million more panels, none
+  lost a line for lack of room.
+- Keys in bursts of 400, which gave the same screen and book as one at a time; pastes, the mouse,
+  function keys, Alt and Caps Lock; and `q` typed right behind a save that fails, which does ask.
+- Ctrl-Z with a resize, a second game or a kill before `fg`; signals; other kinds and sizes of
+  terminal; pipes in and out, and the program piped into itself; and malformed class numbers.
+- Some forty layouts of the book's folder: nested, linked at each level, dangling, and moved or
+  relinked during play. If `book` is a named pipe the game waits with no message, which I don't count.
+- A book written by the build from before `p`, which opens the same. A book of 9,999 fully seated terms
+  (11 MB) opens in 0.8 s, and saves a change in 0.1 s.
+- Not tried: files that the player may not read or write, since I could run only as root.
