@@ -4,7 +4,8 @@ import io
 import unix
 import extra/tui
 import server/scenarios {
-  HostProcess, main_host, power_loss, set_disk_fault, start_command, wait, write_file,
+  HostProcess, main_host, power_loss, read_file_bytes, remove_file, set_disk_fault, start_command,
+  wait, write_file,
 }
 import ./book { forbidden_book }
 import ./main
@@ -235,6 +236,58 @@ test "a folder that's removed during play is made and locked again by the next c
     shown = press(first, "s").text()
     expect not shown.contains("Not saved") and refusal().contains("in use")
     expect press(restart(first), "").text() == shown
+  })
+}
+
+const book_file = "school/book"
+
+// Returns a book in which class 2 has been played as usual for twelve days.
+fn backup() -> List<u8> {
+  var game = new_game(2)
+  _ = play(edit game, "st".repeat(12))
+  game.book.to_bytes()
+}
+
+fn says_not_saved(frame: tui.Frame) -> Bool { frame.text().contains("Not saved") }
+
+test "a book that's copied or moved into place during play is left alone, and q asks" {
+  restored = backup()
+  on_a_machine(() => {
+    first = start_game("--class 7")
+    _ = press(first, each("\rst", "\r"))
+    if each(false, true) {
+      write_file(book_file, restored)
+    } else {
+      write_file("copy", restored)
+      main_host().run_function(() => io.rename("copy", "school/book"))
+    }
+
+    expect says_not_saved(press(first, "s")) and press(first, "q").text().contains("(y/n)")
+    _ = press(first, "y")
+    expect first.wait_for_exit(1s) == 0 and read_file_bytes(book_file) == restored
+    expect book_rows(press(start_game(), "b")) == ["▸ 2 21 21 matched"]
+  })
+}
+
+test "once the file is gone, or is as the game left it, the next change saves everything" {
+  on_a_machine(() => {
+    first = start_game("--class 7")
+    _ = press(first, "\rst")
+    kept = read_file_bytes(book_file) else panic("it was saved")
+    write_file(book_file, "junk")
+    day_2 = press(first, "s")
+    expect says_not_saved(day_2) and read_file_bytes(book_file) == "junk".bytes
+
+    if each(false, true) { write_file(book_file, kept) } else { remove_file(book_file) }
+    expect not says_not_saved(press(first, "t"))
+    first.signal(:kill)
+    wait(1s)
+
+    game = start_game()
+    expect press(game, "").text().contains("Day 3 of 12")
+    again = press(game, "u")
+    expect again.text().contains("Day 2 of 12") and circles_shown(again) == circles_shown(day_2)
+    expect circles_shown(again).count("├") + circles_shown(again).count("└") == 8
   })
 }
 
