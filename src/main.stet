@@ -2,6 +2,7 @@
 //
 // Runs the game on the terminal until the player quits.
 import cli
+import file_changes { Snapshot }
 import io
 import screen_io { ScreenIo }
 import tasks
@@ -11,6 +12,9 @@ import ./book
 import ./game { Game }
 import ./shelf
 import ./view
+
+// A file is only ever written on the condition that it still holds what was just read from it.
+claim never uses files except [files.read, io.make_folders, io.lock, Snapshot.replace_if_unchanged]
 
 // Teach twelve pupils for a term in a one-room school.
 data Options {

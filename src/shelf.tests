@@ -8,6 +8,7 @@ import server/scenarios {
   wait, write_file,
 }
 import ./book { forbidden_book }
+import ./game { Game }
 import ./main
 import ./view { book_rows, circles_shown, day_3_circles, names_p, new_game, no_circles, play }
 
@@ -288,6 +289,119 @@ test "once the file is gone, or is as the game left it, the next change saves ev
     again = press(game, "u")
     expect again.text().contains("Day 2 of 12") and circles_shown(again) == circles_shown(day_2)
     expect circles_shown(again).count("├") + circles_shown(again).count("└") == 8
+  })
+}
+
+// What can happen to the book while a game is open.
+type Event =
+  | change
+  | failing_change(calls_before: u8)
+  | restore(version: u8)
+  | damage(at: u8)
+  | remove
+  | new_folder(has_copy: Bool, has_rival: Bool)
+  | rival_leaves
+
+// A plain model of the book's file, from README.md's words. `twin` is given the same keys as
+// `game`.
+type Watch {
+  game: HostProcess,
+  twin: Game,
+  // Another game that has the folder.
+  rival: HostProcess? = none,
+  // What the game last read or wrote, and all that may be restored.
+  own: List<u8>?,
+  versions: List<List<u8>>,
+}
+
+fn Watch.change(edit self, may_fail: Bool) {
+  (found, before) = (read_file_bytes(book_file), files_on_disk())
+  key = if @twin.app.term.is_over() { "u" } else { "t" }
+  _ = play(edit @twin, key)
+  is_saved = not says_not_saved(press(@game, key))
+  main_host().edit_disk(disk => disk.failing_calls.clear())
+  if @rival is not none or (found is not none and found != @own) {
+    expect not is_saved and files_on_disk() == before
+    return
+  }
+
+  expect is_saved or may_fail
+  latest = @twin.book.to_bytes()
+  if read_file_bytes(book_file) == latest {
+    @own = latest
+    @versions.push(latest)
+  } else {
+    expect not is_saved and read_file_bytes(book_file) == found
+  }
+}
+
+fn Watch.end_rival(edit self) {
+  if @rival.take() is some(rival) { rival.signal(:kill) }
+  wait(1s)
+}
+
+fn Watch.apply(edit self, event: Event) {
+  found = read_file_bytes(book_file)
+  match event {
+    :change => @change(false)
+    :failing_change(calls_before) => {
+      main_host().edit_disk(disk => disk.failing_calls.push(calls_before % 64))
+      @change(true)
+    }
+    :restore(version) => write_file(book_file, @versions.reversed()[version % @versions.size])
+    :damage(at) => if found is some(contents) and at < contents.size {
+      write_file(book_file, concat([contents[..at], [~contents[at]], contents[at + 1..]]))
+    }
+    :remove => main_host().run_function(() => io.remove("school/book"))
+    :new_folder(has_copy, has_rival) => {
+      @end_rival()
+      main_host().run_function(() => io.remove_tree("school"))
+      if has_copy and found is some(contents) { write_file(book_file, contents) }
+      if has_rival {
+        rival = start_game()
+        if rival.wait_for_exit(1s) is none { @rival = rival }
+      }
+    }
+    :rival_leaves => @end_rival()
+  }
+}
+
+test "whatever is done to the file, a change saves just when it's gone or is the game's own" (
+  has_book: Bool,
+  events: List<Event>,
+) {
+  set_time_limit(120s)
+  restored = backup()
+  on_a_machine(() => {
+    if has_book { write_file(book_file, restored) }
+    var watch = Watch {
+      game: start_game("--class 7"),
+      twin: if has_book { Game.new(Book.from_bytes(restored), 7) } else { new_game(7) },
+      own: read_file_bytes(book_file),
+      versions: [[], copy "junk".bytes, restored],
+    }
+
+    _ = press(watch.game, if has_book { "" } else { "\r" })
+    for event in events.first_items(12) { watch.apply(event) }
+    watch.apply(:change)
+  })
+}
+
+test "a save that fails at any point is made good by the next change" {
+  calls_before = each(0..64)
+  on_a_machine(() => {
+    game = start_game("--class 7")
+    _ = press(game, "\rt")
+
+    // The disk fails once, or else from then on, so that the game can't see how far it got.
+    failures = [calls_before] + List.filled(each(0, 99), 0)
+    main_host().edit_disk(disk => disk.failing_calls.extend(failures))
+    has_failed = says_not_saved(press(game, "t"))
+    expect calls_before < 63 or not has_failed  // So no call was left out.
+
+    main_host().edit_disk(disk => disk.failing_calls.clear())
+    expect not says_not_saved(press(game, "t"))
+    expect press(restart(game), "").text().contains("Day 4 of 12")
   })
 }
 
