@@ -34,6 +34,8 @@
 16. After going back over any number of mornings that each had someone seated, and changing nothing,
     `t` with `p` on each later morning gives exactly the term that was left.
 17. `p` never moves a child who's already seated, and never changes the day or what anyone knows.
+18. The game never writes over a book that it didn't read or write itself, and says "Not saved" when
+    it holds back.
 
 ## Other rules that a player would notice
 - One lesson is enough to learn a skill, and a child can take it again while it's fading.
@@ -59,7 +61,9 @@
 - A random class may be one that's in the book, and then its unfinished term is taken up.
 - If the book's folder is missing and can't be made, play goes on with an empty book, and the first
   change says "Not saved".
-- If the book's folder is removed during play, the next change makes it again. But if another game
-  has begun a book there meanwhile, that one is left alone, and this game says "Not saved".
+- If the book's folder is removed during play, the next change makes it again. If it's swapped for a
+  copy of itself, the next change saves in the copy. A game that holds back from a new folder doesn't
+  keep other games out of it.
+- The game knows its book by its bytes, so an older copy of its own book is left alone too.
 - With no `--book` and no home folder, the game says so and exits with 1.
 - While the terminal is too small, the game waits: the only keys that work are those for quitting.

@@ -15,6 +15,7 @@ import ./view
 
 // A file is only ever written on the condition that it still holds what was just read from it.
 claim never uses files except [files.read, io.make_folders, io.lock, Snapshot.replace_if_unchanged]
+claim never uses Snapshot.replace_if_unchanged except [shelf.save]
 
 // Teach twelve pupils for a term in a one-room school.
 data Options {

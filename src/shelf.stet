@@ -1,5 +1,7 @@
 // The folder in which the book is kept. The book is one file, which each save replaces whole, and a
-// game locks the folder for as long as it runs.
+// game locks the folder for as long as it runs. The lock only keeps out other games, so each save
+// also checks what the file holds.
+import file_changes { Snapshot }
 import io
 import settings
 import system { Stat }
@@ -14,11 +16,20 @@ pub fn usual_folder() -> Path? {
 
 pub data InUse {}
 
-// The lock is behind a port because a save may have to take it, and the view's state, which is
-// copied at each key, can't hold one.
-pub shared port Hold = Holder { covers, keep }
+// The file holds something other than what this game last read or wrote there.
+pub data Replaced {}
 
-pub type Holder { held: (io.Lock, Stat)? = none }
+// This is behind a port because a save may have to take the lock, and the view's state, which is
+// copied at each key, can't hold one.
+pub shared port Hold = Holder { covers, keep, remember, begin_writing, recognize }
+
+pub type Holder {
+  held: (io.Lock, Stat)? = none,
+  // What this game last read from the file or wrote there.
+  own: List<u8>? = none,
+  // What it was writing, until it's known whether that reached the file.
+  writing: List<u8>? = none,
+}
 
 pub fn Holder.new() -> Holder { Holder {} }
 
@@ -28,6 +39,16 @@ fn Holder.covers(self, folder: Stat) -> Bool {
 
 fn Holder.keep(edit self, take lock: io.Lock, folder: Stat) { @held = (lock, folder) }
 
+fn Holder.remember(edit self, take contents: List<u8>) { (@own, @writing) = (contents, none) }
+
+fn Holder.begin_writing(edit self, take contents: List<u8>) { @writing = contents }
+
+// Returns whether a file that holds `found`, or is gone, may be written.
+fn Holder.recognize(edit self, found: List<u8>?) -> Bool {
+  if @writing.take() is some(written) and found == written { @own = written }
+  found is none or found == @own
+}
+
 fn file_in(folder: Path) -> Path { "{folder}/book" }
 
 fn lock_now(folder: Path) -> io.Lock {
@@ -36,25 +57,44 @@ fn lock_now(folder: Path) -> io.Lock {
 
 fn identify(folder: Path) -> Stat { io.stat(folder) else fail io.error(folder, :missing) }
 
+// Returns none if there's no book.
+fn read_file(folder: Path) -> List<u8>? {
+  io.read(file_in(folder)) catch io.Error { reason: :missing, .. } { none }
+}
+
 // Locks the folder, and reads its book. A folder that's missing and can't be made has an empty one.
 pub fn open(folder: Path) -> Book {
   io.make_folders(folder) catch _ {}  // The first save tries again, and then the player is told.
   lock = lock_now(folder) catch io.Error { reason: :missing, .. } { return Book.new() }
   Hold.keep(lock, identify(folder))
-  saved = io.read(file_in(folder)) catch io.Error { reason: :missing, .. } { return Book.new() }
+  saved = read_file(folder) else return Book.new()
+  Hold.remember(saved)
   Book.from_bytes(saved)
 }
 
 pub fn save(folder: Path, book: Book) {
-  if not io.exists(file_in(folder)) { io.make_folders(folder) }
-
-  // The folder may have been made since the game began. If it has a book, that's another game's.
-  found = identify(folder)
-  if not Hold.covers(found) {
-    lock = lock_now(folder)
-    if io.exists(file_in(folder)) { fail InUse {} }
-    Hold.keep(lock, found)
+  // It writes only in place of contents that it has just recognized.
+  claim before Snapshot.replace_if_unchanged(replaced, _, _, _) {
+    last Hold.recognize(replaced.bytes) returned true
   }
 
-  io.save(file_in(folder), book.to_bytes())
+  if not io.exists(file_in(folder)) { io.make_folders(folder) }
+
+  // The folder may have been made since the game began. If its book turns out to be someone
+  // else's, the lock is let go, so that another game can play there.
+  identity = identify(folder)
+  new_lock = if Hold.covers(identity) { none } else { lock_now(folder) }
+  found = Snapshot { bytes: read_file(folder) }
+  if not Hold.recognize(found.bytes) { fail Replaced {} }
+  if take new_lock is some(lock) { Hold.keep(lock, identity) }
+
+  contents = book.to_bytes()
+  Hold.begin_writing(contents)
+  found.replace_if_unchanged(file_in(folder), contents) catch error {
+    // A save can fail after its file is in place. If this look fails too, the next save finds out.
+    _ = Hold.recognize(read_file(folder))
+    fail error
+  }
+
+  Hold.remember(contents)
 }
