@@ -292,6 +292,41 @@ test "once the file is gone, or is as the game left it, the next change saves ev
   })
 }
 
+fn make_link(target: Path, at: Path) {
+  main_host().run_function(() => file_details.make_symlink(target, at))
+}
+
+fn book_link_target() -> List<u8> {
+  main_host().run_function(() => file_details.link_target("school/book"))
+}
+
+const link_refusal =
+  "one-teacher: the book in school is a link, but --book can name the real folder"
+
+test "a book that's a link is refused, so two games can't play on one book through it" {
+  on_a_machine(() => {
+    main_host().run_function(() => io.make_folders("school/s"))
+    make_link("s/book", "school/book")
+    expect refusal() == link_refusal and book_link_target() == "s/book".bytes
+    expect main_host().run_function(() => io.list_names("school/s")).is_empty()
+
+    real = start_command("--book school/s", has_terminal: true)
+    expect not says_not_saved(press(real, "\rst")) and refusal() == link_refusal
+    quit(real)
+    expect read_file_bytes("school/s/book") is not none and refusal() == link_refusal
+  })
+}
+
+test "a link to the whole folder works" {
+  on_a_machine(() => {
+    write_file("real/book", backup())
+    make_link("real", "school")
+    game = start_game("--class 7")
+    expect not says_not_saved(press(game, "st"))
+    expect book_rows(press(restart(game), "b")) == ["▸ 7 2 21", "2 21 21 matched"]
+  })
+}
+
 // What can happen to the book while a game is open.
 type Event =
   | change
