@@ -317,6 +317,50 @@ test "a book that's a link is refused, so two games can't play on one book throu
   })
 }
 
+// Where a link at school/book may lead.
+type Target = beside | below | outside | folder | itself
+
+// Puts a link in place of the book. If it leads to a file, that has these contents or is missing.
+fn link_book(target: Target, contents: List<u8>?) {
+  (path, file): (Path, Str?) = match target {
+    :beside => ("other", "school/other")
+    :below => ("s/book", "school/s/book")
+    :outside => ("../elsewhere/book", "elsewhere/book")
+    :folder => ("s", none)
+    :itself => ("book", none)
+  }
+
+  main_host().run_function(() => {
+    io.make_folders("school/s")
+    io.make_folders("elsewhere")
+    io.remove("school/book")
+  })
+
+  if file is some(name) and contents is some(saved) { write_file(name, saved) }
+  make_link(path, "school/book")
+}
+
+test "wherever a link leads, it's left alone, during play and at the start" {
+  on_a_machine(() => {
+    game = start_game("--class 7")
+    _ = press(game, each("\r", "\rst"))
+    link_book(each(Target.all), each(none, read_file_bytes(book_file), backup()))
+    (files, target) = (files_on_disk(), book_link_target())
+    expect says_not_saved(press(game, "t")) and files_on_disk() == files
+    expect refusal() == link_refusal
+
+    if each(false, true) {
+      _ = press(game, "qy")
+      expect refusal() == link_refusal and book_link_target() == target
+    } else {
+      expect book_link_target() == target
+      main_host().run_function(() => io.remove("school/book"))
+      shown = press(game, "t")
+      expect not says_not_saved(shown) and press(restart(game), "").text() == shown.text()
+    }
+  })
+}
+
 test "a link to the whole folder works" {
   on_a_machine(() => {
     write_file("real/book", backup())
