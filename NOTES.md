@@ -30,7 +30,7 @@
     didn't.
 14. Playing or dropping one class's term never changes another class's term or best.
 15. A book that can't be read, is damaged or holds a term that the rules don't allow is left
-    untouched, and so is one that another game is using.
+    untouched, and so is one that another game is using or that's a symbolic link.
 16. After going back over any number of mornings that each had someone seated, and changing nothing,
     `t` with `p` on each later morning gives exactly the term that was left.
 17. `p` never moves a child who's already seated, and never changes the day or what anyone knows.

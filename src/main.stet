@@ -71,6 +71,7 @@ fn run_on_screen(edit game: Game, folder: Path) -> ui.Ending {
 fn play(folder: Path, class_number: Int?) -> u8 {
   saved = shelf.open(folder) catch e {
     problem: LogLine = match e {
+      io.Error(error) if error.reason is :link => "is a link, but --book can name the real folder"
       io.Error(error) => "can't be read: {error.reason}"
       book.Flaw(flaw) => flaw.message
       shelf.InUse(_) => "is in use by another game"

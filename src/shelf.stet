@@ -57,13 +57,19 @@ fn lock_now(folder: Path) -> io.Lock {
 
 fn identify(folder: Path) -> Stat { io.stat(folder) else fail io.error(folder, :missing) }
 
-// Returns none if there's no book.
+// Returns none if there's no book. The lock doesn't cover the place that a link leads to, so this
+// reads through a Folder, which fails with `:link` for one. It doesn't wait on a pipe either.
 fn read_file(folder: Path) -> List<u8>? {
-  io.read(file_in(folder)) catch io.Error { reason: :missing, .. } { none }
+  io.Folder.open_to_read(folder).read("book") catch io.Error { reason: :missing, .. } { none }
+}
+
+fn has_link(folder: Path) -> Bool {
+  io.exists(file_in(folder)) and io.stat_no_follow(file_in(folder))?.kind == :link
 }
 
 // Locks the folder, and reads its book. A folder that's missing and can't be made has an empty one.
 pub fn open(folder: Path) -> Book {
+  if has_link(folder) { fail io.error(file_in(folder), :link) }  // Even if the folder is in use.
   io.make_folders(folder) catch _ {}  // The first save tries again, and then the player is told.
   lock = lock_now(folder) catch io.Error { reason: :missing, .. } { return Book.new() }
   Hold.keep(lock, identify(folder))

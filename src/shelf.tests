@@ -317,6 +317,15 @@ test "a book that's a link is refused, so two games can't play on one book throu
   })
 }
 
+test "a pipe in place of the book doesn't hold up a change" {
+  on_a_machine(() => {
+    game = start_game("--class 7")
+    _ = press(game, "\r")
+    main_host().run_function(() => file_details.make_pipe("school/book", 0o644))
+    expect says_not_saved(press(game, "t"))
+  })
+}
+
 // Where a link at school/book may lead.
 type Target = beside | below | outside | folder | itself
 
