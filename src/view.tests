@@ -3,6 +3,7 @@ import ./app { sample_app }
 import ./book { Book }
 import ./class { PupilId }
 import ./game { game_around }
+import ./news
 import ./score
 import ./skills
 import ./substitute
@@ -803,4 +804,54 @@ test "the notice of remembered circles fits beside the widest class number" {
 test "the guide names p, and leaves room for the notice of an unsaved book" {
   lines = screen_after("?").lines().map(line => "{line}")
   expect lines[18].ends_with("p puts back the circles you had.") and lines[22].is_empty()
+}
+
+// Returns the line that says whom p left out, if there is one.
+fn p_notice(frame: Frame) -> Text? {
+  frame.text().lines().first_where(line => line.contains("Not put back")).map(line => line.trim())
+}
+
+// Returns class 7 on day 3, just after a p that couldn't seat Pablo.
+fn without_pablo() -> Game {
+  var game = new_game(7)
+  _ = play(edit game, "ststsuu")
+  expect p_notice(play(edit game, keys_to(game.app, "Julia") + "xtp")) is none
+  _ = play(edit game, "tp")
+  game
+}
+
+test "p names the child whom it left out, until the circles or the day change" {
+  var game = without_pablo()
+  third = play(edit game, "")
+  expect p_notice(third) == "Not put back: Pablo" and third.text().contains("Day 3 of 12")
+  expect circles_shown(third) == "{sums_circle} Rumi: Reading └ Chaska"
+  expect third.text().contains(news.next_market(game.app.term))
+  expect p_notice(play(edit game, each("jl", "b\x1b"))) == "Not put back: Pablo"
+  expect p_notice(play(edit game, keys_to(game.app, "Chaska") + "x")) is none
+
+  again = play(edit game, "p")
+  expect p_notice(again) == "Not put back: Pablo" and circles_shown(again) == circles_shown(third)
+  expect p_notice(play(edit game, "t")) is none
+}
+
+test "a p that seats nobody names three and counts the rest, and isn't a change" {
+  var game = new_game(7)
+  _ = play(edit game, usual_term + "u".repeat(12) + "t".repeat(10))
+  before = game
+  frame = play(edit game, "p")
+  expect frame.text().contains("Day 11 of 12") and circles_shown(frame) == no_circles
+  expect p_notice(frame) == "Not put back: Urpi, Yaku, Asiri and 3 more"
+  expect game.book == before.book and game.changes == before.changes
+}
+
+test "after one seat is changed on day 4, each later day says whom that cost a seat" {
+  var game = new_game(7)
+  _ = play(edit game, usual_term + "u".repeat(9))
+  _ = play(edit game, keys_to(game.app, "Chaska") + "x")
+  for names in ["", "Chaska", "", "Rumi", "Chaska", "Chaska", "Killa", "Killa, Chaska"] {
+    expect p_notice(play(edit game, "tp"))
+      == if names.is_empty() { none } else { "Not put back: {names}" }
+  }
+
+  expect game.app.term.day == 12
 }
