@@ -855,3 +855,66 @@ test "after one seat is changed on day 4, each later day says whom that cost a s
 
   expect game.app.term.day == 12
 }
+
+// A plain model of the notice, from README.md's words. It reads who has a seat from the screen.
+fn notice_after_p(frame: Frame, app: App) -> Text? {
+  circles = "{circles_shown(frame)} "
+  var names = List<Text>()
+  for pupil, seat in try app.remembered_today() {
+    name = app.term.pupils[pupil].name
+    is_seated = circles.contains("├ {name} ") or circles.contains("└ {name} ")
+    if seat is not none and not is_seated { names.push(name) }
+  }
+
+  match names.size {
+    0 => none
+    1..=3 => "Not put back: {names.join(", ")}"
+    else => "Not put back: {names[0]}, {names[1]}, {names[2]} and {names.size - 3} more"
+  }
+}
+
+table Act       | keys: Str {
+  put_back      | "p"
+  next_day      | "tp"
+  next_day_full | "tsp"
+  skip_day      | "ttp"
+  undo_day      | "u"
+  seat          | "\r"
+  free          | "x"
+  fill          | "s"
+  next_child    | "j"
+  next_skill    | "l"
+  next_leader   | "\t"
+  look          | "?\rbb"
+  reopen        | "b\r"
+  drop          | "bdyb"
+}
+
+test "over any play, the notice has just those whom p left out, for just as long as it should" (
+  number: Int,
+  days_back: u8,
+  acts: List<Act>,
+) {
+  set_time_limit(120s)
+  var game = new_game(number), expected: Text? = none
+  var frame = play(edit game, usual_term + "u".repeat(12 - days_back % 10) + "x")
+  for act in [Act.skip_day] + acts.first_items(20) {
+    for key in act.keys.chars {
+      (before, shown) = (game, frame.text())
+      frame = play(edit game, "{key}")
+      is_reset = before.page is :book and key == '\r' or before.page is :drop_question
+      if is_reset or game.app.term != before.app.term { expected = none }
+      if game.page is not :term { continue }
+
+      if key == 'p' { expected = notice_after_p(frame, game.app) }
+      expect p_notice(frame) == expected
+
+      // The notice takes the row of yesterday's news, and no other.
+      if key == 'p' and game.app.term == before.app.term {
+        screen = frame.text()
+        expect screen.lines()[..21] == shown.lines()[..21]
+        expect screen.lines()[22..] == shown.lines()[22..]
+      }
+    }
+  }
+}
