@@ -1,10 +1,7 @@
 # Notes
 
 ## Open questions about the spec
-- What should `p` do with a remembered seat that today's rules refuse, as when an earlier day was
-  changed and the helper no longer knows the topic, or today's own circles are in the way? Rules 1
-  and 2 come first, so that child gets no seat and the others are put back. If a circle has too few
-  places left, they go in register order.
+None.
 
 ## Rules that must always hold
 1. A child learns a skill only from someone who knew it that morning and shares a language with
@@ -36,6 +33,8 @@
 17. `p` never moves a child who's already seated, and never changes the day or what anyone knows.
 18. The game never writes over a book that it didn't read or write itself, and says "Not saved" when
     it holds back.
+19. After `p`, every child with a remembered seat today is seated, or is named or counted in the
+    notice. Nobody else is named or counted.
 
 ## Other rules that a player would notice
 - One lesson is enough to learn a skill, and a child can take it again while it's fading.
@@ -51,7 +50,9 @@
   day 1 `u` leaves no morning, so nothing is ever remembered for that day.
 - Remembered circles last until a class is opened (as `r` does), the open term is dropped or the game
   ends. Going all the way back to an empty day 1 keeps them, though the term leaves the book.
-- A `p` that seats nobody does nothing at all, and leaves the highlighted leader as it was.
+- A `p` that seats nobody isn't a change, and leaves the highlighted leader as it was.
+- A helper has no seat, so "Not put back" names a child who had a lesson and now leads a circle. It
+  doesn't name one who has a different seat from the remembered one.
 - `q` asks only while the screen says "Not saved". Ctrl-C never asks.
 - A key that leaves the circles and the day as they were isn't a change. It doesn't move a class up
   the book's page, and it doesn't try a failed save again.

@@ -19,6 +19,8 @@ pub type App {
   // The circles that each day had when the player last went back from it with anyone seated. They
   // aren't in the diary, so they last only while this term stays open.
   pub readonly remembered: Map<Day, Seats> = Map(),
+  // Those whom putting circles back has left without a seat, until the circles or the day change.
+  pub readonly not_put_back: List<PupilId> = [],
   // The cursor is on this pupil's row, in this skill's column.
   pub readonly pupil: PupilId,
   pub readonly skill: Skill,
@@ -54,6 +56,19 @@ pub type App {
 
   // Only going back changes what's remembered.
   claim every method except [undo_day] { identical(@remembered, old @remembered) }
+
+  // Those who weren't put back are listed for just as long as the circles and the day stay the
+  // same.
+  claim every method except [put_back] {
+    if @term == old @term { @not_put_back == old @not_put_back } else { @not_put_back.is_empty() }
+  }
+
+  // So the list never has a child who's seated, or who has no seat remembered for today.
+  claim every pupil in @not_put_back { is_left_out(@term, @remembered.get(@term.day), pupil) }
+
+spec fn is_left_out(term: Term, remembered: Seats?, pupil: PupilId) -> Bool {
+  remembered is some(seats) and seats[pupil] is not none and term.seats[pupil] is none
+}
 
 pub fn App.new(class_number: Int) -> App {
   claim result.class_number == class_number and result.remembered.is_empty()
@@ -136,24 +151,27 @@ pub fn App.seat(edit self) {
   }
 
   leader = @leaders().get(@choice) else return
-  @term.seat(@pupil, Lesson { leader, skill: @skill }) catch _ {
-    panic("only able leaders are offered")
-  }
-
+  lesson = Lesson { leader, skill: @skill }
+  if @term.seats[@pupil] != lesson { @not_put_back.clear() }
+  @term.seat(@pupil, lesson) catch _ { panic("only able leaders are offered") }
   @choice = 0
 }
 
 pub fn App.unseat(edit self) {
   claim frees_only(old @term, @term, old @pupil)
 
+  before = @term.seats
   @term.unseat(@pupil)
+  if @term.seats != before { @not_put_back.clear() }
   @choice = 0
 }
 
 pub fn App.seat_the_rest(edit self) {
   claim substitute.keeps_seats(old @term, @term) and substitute.leaves_nobody_out(@term)
 
+  before = @term.seats
   substitute.seat_the_rest(edit @term)
+  if @term.seats != before { @not_put_back.clear() }
   @choice = 0
 }
 
@@ -168,8 +186,14 @@ pub fn App.put_back(edit self) {
     identical(self, old self)
   }
 
-  before = @term.seats
-  @term.put_back(@remembered_today() else return)
+  // Every child with a remembered seat is now seated or listed, and nobody else is listed.
+  claim every pupil in 0..class_size {
+    @not_put_back.has(pupil) == is_left_out(@term, @remembered.get(@term.day), pupil)
+  }
+
+  (before, wanted) = (@term.seats, @remembered_today() else return)
+  @term.put_back(wanted)
+  @not_put_back = register.filter(pupil => wanted[pupil] is not none and @term.seats[pupil] is none)
   if @term.seats != before { @choice = 0 }
 }
 
@@ -180,6 +204,7 @@ pub fn App.teach(edit self) {
 
   @past.push(@term)
   @term.teach()
+  @not_put_back.clear()
   @choice = 0
 }
 
@@ -198,6 +223,7 @@ pub fn App.undo_day(edit self) {
   yesterday = @past.pop() else return
   if @term.has_circles() { @remembered[@term.day] = @term.seats }
   @term = yesterday
+  @not_put_back.clear()
   @choice = 0
 }
 

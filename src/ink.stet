@@ -18,3 +18,11 @@ pub const market = Style { color: :yellow }
 pub fn signed(number: Int) -> Text {
   if number > 0 { "+{number}" } else { "{number}" }
 }
+
+const most_named = 3
+
+// Gives the first few names, and counts the rest.
+pub fn first_few(names: [Text]) -> Text {
+  others = if names.size > most_named { " and {names.size - most_named} more" } else { "" }
+  "{names.first_items(most_named).join(", ")}{others}"
+}

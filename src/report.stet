@@ -15,9 +15,6 @@ const best_row = 21
 const gain_column = 45
 const helped_column = 68
 
-// The verdict names this many of those who were left behind, and counts the rest.
-const most_named = 3
-
 pub fn draw(edit frame: Frame, game: Game) {
   app = game.app
   frame.put(1, 0, "End-of-term report", ink.gold)
@@ -134,8 +131,7 @@ fn verdict(app: App) -> Text {
   }
 
   names = left_behind.map(pupil => app.term.pupils[pupil].name)
-  others = if names.size > most_named { " and {names.size - most_named} more" } else { "" }
-  "Left behind, under the floor: {names.first_items(most_named).join(", ")}{others}."
+  "Left behind, under the floor: {ink.first_few(names)}."
 }
 
 // `lead` is how far the player's score is above the substitute's.
