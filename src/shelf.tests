@@ -229,6 +229,24 @@ test "but a book that another game has begun there meanwhile is left alone" {
   })
 }
 
+test "a file in the way of the folder doesn't stop the game, unless it's the folder itself" {
+  on_a_machine(() => {
+    write_file("school", "mine")
+    expect refusal() == "one-teacher: the book in school can't be read: it isn't a folder"
+
+    before = files_on_disk()
+    first = start_command("--book school/below --class 7", has_terminal: true)
+    expect says_not_saved(press(first, "\rs")) and files_on_disk() == before
+    remove_file("school")
+    expect not says_not_saved(press(first, "t"))
+    first.signal(:kill)
+    wait(1s)
+
+    game = start_command("--book school/below", has_terminal: true)
+    expect press(game, "").text().contains("Day 2 of 12")
+  })
+}
+
 test "a folder that's removed during play is made and locked again by the next change" {
   on_a_machine(() => {
     first = start_game("--class 7")

@@ -21,3 +21,11 @@ mkdir A L
 echo junk > A/book
 ln -s ../A/book L/book
 says "the book in L $is_link" "$PROGRAM" --book L
+
+# A game that asks for a terminal has got past its book.
+plays="can't use the terminal: there's no terminal to read keys from or to draw on"
+
+touch f
+says "the book in f can't be read: it isn't a folder" "$PROGRAM" --book f
+says "$plays" "$PROGRAM" --book f/school
+says "$plays" env -u XDG_DATA_HOME -u LOCALAPPDATA HOME=/dev/null "$PROGRAM"
