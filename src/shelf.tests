@@ -398,6 +398,49 @@ test "a link to the whole folder works" {
   })
 }
 
+// What may have the name of the book's folder, or of one above it. A link that leads nowhere only
+// stands for a folder that's missing.
+table Obstacle      | is_real: Bool {
+  file              | true
+  pipe              | true
+  link_to_file      | true
+  link_through_file | false
+  link_to_nothing   | false
+}
+
+fn put_in_the_way(obstacle: Obstacle) {
+  write_file("plain", "mine")
+  match obstacle {
+    :file => write_file("way", "mine")
+    :pipe => main_host().run_function(() => file_details.make_pipe("way", 0o644))
+    :link_to_file => make_link("plain", "way")
+    :link_through_file => make_link("plain/below", "way")
+    :link_to_nothing => make_link("nothing/below", "way")
+  }
+}
+
+test "whatever is in the way, at any depth, only a folder that's itself a file stops the game" {
+  obstacle = each(Obstacle.all)
+  (below, ending) = (each("", "/a", "/a/b"), each("", "/"))
+  on_a_machine(() => {
+    put_in_the_way(obstacle)
+    before = files_on_disk()
+    game = start_command("--book way{below}{ending} --class 7", has_terminal: true)
+
+    // With a slash at its end, a link through a file can't be told from a link to one.
+    is_file = obstacle.is_real or (obstacle is :link_through_file and ending == "/")
+    if is_file and below.is_empty() {
+      expect game.wait_for_exit(1s) == 1 and files_on_disk() == before
+      expect game.terminal_output().contains("it isn't a folder")
+      return
+    }
+
+    expect says_not_saved(press(game, "\rs")) and files_on_disk() == before
+    main_host().run_function(() => io.remove("way"))
+    expect not says_not_saved(press(game, "t")) and read_file_bytes("way{below}/book") is not none
+  })
+}
+
 // What can happen to the book while a game is open.
 type Event =
   | change
