@@ -60,8 +60,9 @@ None.
 - A class with no best leaves the book when its term is back at day 1 with nobody seated.
 - The book's page opens with its first row chosen, and the choice stops at each end of the list.
 - A random class may be one that's in the book, and then its unfinished term is taken up.
-- If the book's folder is missing and can't be made, play goes on with an empty book, and the first
-  change says "Not saved".
+- If the book's folder is missing and can't be made, as when a file is in its way, play goes on with
+  an empty book, and the first change says "Not saved". If the folder is itself a file, the game says
+  so and exits with 1.
 - If the book's folder is removed during play, the next change makes it again. If it's swapped for a
   copy of itself, the next change saves in the copy. A game that holds back from a new folder doesn't
   keep other games out of it.

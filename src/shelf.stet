@@ -67,11 +67,24 @@ fn has_link(folder: Path) -> Bool {
   io.exists(file_in(folder)) and io.stat_no_follow(file_in(folder))?.kind == :link
 }
 
+// Tells a folder that's itself a file from one with a file in its way. `stat` doesn't find a file
+// whose name is given with a slash at the end.
+fn is_file(folder: Path) -> Bool {
+  if folder.display().ends_with("/") { io.exists(folder) } else { io.stat(folder) is not none }
+}
+
 // Locks the folder, and reads its book. A folder that's missing and can't be made has an empty one.
 pub fn open(folder: Path) -> Book {
   if has_link(folder) { fail io.error(file_in(folder), :link) }  // Even if the folder is in use.
   io.make_folders(folder) catch _ {}  // The first save tries again, and then the player is told.
-  lock = lock_now(folder) catch io.Error { reason: :missing, .. } { return Book.new() }
+  lock = lock_now(folder) catch io.Error(error) {
+    if error.reason is :missing or (error.reason is :not_folder and not is_file(folder)) {
+      return Book.new()
+    }
+
+    fail error
+  }
+
   Hold.keep(lock, identify(folder))
   saved = read_file(folder) else return Book.new()
   Hold.remember(saved)
