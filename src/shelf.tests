@@ -310,6 +310,30 @@ test "once the file is gone, or is as the game left it, the next change saves ev
   })
 }
 
+test "a book that arrives while a save is waiting for the disk is left alone" {
+  restored = backup()
+  on_a_machine(() => {
+    game = start_game("--class 7")
+    _ = press(game, each("\r", "\rs"))
+    set_disk_fault(:slow(2s))
+    expect press(game, "t").text().contains("Day 1 of 12")
+    write_file(book_file, restored)
+    wait(1m)
+    expect says_not_saved(press(game, "")) and read_file_bytes(book_file) == restored
+  })
+}
+
+test "a game that holds back from a new folder lets another game play there" {
+  on_a_machine(() => {
+    first = start_game("--class 7")
+    _ = press(first, "\rst")
+    main_host().run_function(() => io.remove_tree("school"))
+    write_file(book_file, backup())
+    expect says_not_saved(press(first, "s"))
+    expect book_rows(press(start_game(), "b")) == ["▸ 2 21 21 matched"]
+  })
+}
+
 fn make_link(target: Path, at: Path) {
   main_host().run_function(() => file_details.make_symlink(target, at))
 }
