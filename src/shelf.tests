@@ -412,6 +412,17 @@ test "wherever a link leads, it's left alone, during play and at the start" {
   })
 }
 
+test "a folder holds one book and one game, however its name is spelled" {
+  spelling = each("school/", "./school", "school/.", "school/./", "school/../school")
+  on_a_machine(() => {
+    write_file(book_file, backup())
+    game = start_command("--book {spelling} --class 7", has_terminal: true)
+    expect game.wait_for_exit(1s) is none and not says_not_saved(press(game, "st"))
+    expect refusal().contains("in use")
+    expect book_rows(press(restart(game), "b")) == ["▸ 7 2 21", "2 21 21 matched"]
+  })
+}
+
 test "a link to the whole folder works" {
   on_a_machine(() => {
     write_file("real/book", backup())
