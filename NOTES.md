@@ -62,7 +62,8 @@ None.
 - A random class may be one that's in the book, and then its unfinished term is taken up.
 - If the book's folder is missing and can't be made, as when a file is in its way, play goes on with
   an empty book, and the first change says "Not saved". If the folder is itself a file, the game says
-  so and exits with 1.
+  so and exits with 1. So it does where the name's ending hides which of those it is: `f/school/.`,
+  or a link through a file that's given with a final slash.
 - If the book's folder is removed during play, the next change makes it again. If it's swapped for a
   copy of itself, the next change saves in the copy. A game that holds back from a new folder doesn't
   keep other games out of it.

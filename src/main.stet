@@ -14,7 +14,14 @@ import ./shelf
 import ./view
 
 // A file is only ever written on the condition that it still holds what was just read from it.
-claim never uses files except [files.read, io.make_folders, io.lock, Snapshot.replace_if_unchanged]
+claim never uses files except [
+  files.read,
+  io.make_folders,
+  io.Folder.open_to_edit,
+  io.Folder.lock,
+  Snapshot.replace_if_unchanged,
+]
+
 claim never uses Snapshot.replace_if_unchanged except [shelf.save]
 
 // Teach twelve pupils for a term in a one-room school.

@@ -52,7 +52,7 @@ fn Holder.recognize(edit self, found: List<u8>?) -> Bool {
 fn file_in(folder: Path) -> Path { "{folder}/book" }
 
 fn lock_now(folder: Path) -> io.Lock {
-  io.lock("{folder}/", 0s) catch io.Error { reason: :busy, .. } { fail InUse {} }
+  io.Folder.open_to_edit(folder).lock(0s) catch io.Error { reason: :busy, .. } { fail InUse {} }
 }
 
 fn identify(folder: Path) -> Stat { io.stat(folder) else fail io.error(folder, :missing) }
@@ -68,9 +68,11 @@ fn has_link(folder: Path) -> Bool {
 }
 
 // Tells a folder that's itself a file from one with a file in its way. `stat` doesn't find a file
-// whose name is given with a slash at the end.
+// whose name is given with a slash at the end, and nothing finds one that's given as `file/.`.
 fn is_file(folder: Path) -> Bool {
-  if folder.display().ends_with("/") { io.exists(folder) } else { io.stat(folder) is not none }
+  name = folder.display()
+  if name.ends_with("/.") { return true }
+  if name.ends_with("/") { io.exists(folder) } else { io.stat(folder) is not none }
 }
 
 // Locks the folder, and reads its book. A folder that's missing and can't be made has an empty one.

@@ -26,6 +26,8 @@ says "the book in L $is_link" "$PROGRAM" --book L
 plays="can't use the terminal: there's no terminal to read keys from or to draw on"
 
 touch f
-says "the book in f can't be read: it isn't a folder" "$PROGRAM" --book f
+for name in f f/ f/.; do
+  says "the book in $name can't be read: it isn't a folder" "$PROGRAM" --book "$name"
+done
 says "$plays" "$PROGRAM" --book f/school
 says "$plays" env -u XDG_DATA_HOME -u LOCALAPPDATA HOME=/dev/null "$PROGRAM"
