@@ -589,6 +589,26 @@ test "a save that fails at any point is made good by the next change" {
   })
 }
 
+test "after a failed save, the game's own book is whichever one that left in the file" {
+  calls_before = each(0..64)
+  on_a_machine(() => {
+    game = start_game("--class 7")
+    _ = press(game, "\rt")
+    earlier = read_file_bytes(book_file) else panic("it was saved")
+    main_host().edit_disk(disk => disk.failing_calls.push(calls_before))
+    _ = press(game, "t")
+    main_host().edit_disk(disk => disk.failing_calls.clear())
+    left = read_file_bytes(book_file) else panic("a failed save removes nothing")
+
+    write_file(book_file, earlier)
+    expect says_not_saved(press(game, "t")) == (left != earlier)
+    if left != earlier {
+      write_file(book_file, left)
+      expect not says_not_saved(press(game, "t"))
+    }
+  })
+}
+
 // The last row is left out, since it's where a panic in the view is reported.
 fn above_keys(frame: tui.Frame) -> Text { frame.text().lines()[..23].join("\n") }
 
