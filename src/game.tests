@@ -1,17 +1,10 @@
+import ./app { sample_app }
 import ./book { idle_term }
 import ./term { Seats, Term }
 
-// Returns a game that's in the middle of this term, and has nothing else in its book. A
-// hand-made class can't be opened again from there, since its number deals other children.
-pub fn game_around(take app: App) -> Game {
-  var book = Book.new()
-  book.keep_term(app.class_number, app.score_to_beat, app.diary())
-  if app.term.is_over() {
-    _ = book.finish_term(app.class_number, app.score_to_beat, outcome_of(app))
-  }
-
-  Game { app, book }
-}
+// Returns a game on the first morning of the hand-made class, with an empty book. That class can't
+// be opened again from there, since its number deals other children.
+pub fn sample_game() -> Game { Game { app: sample_app(), book: Book.new() } }
 
 test "the game opens the class that's asked for, or else the unfinished term that was changed last" {
   var book = Book.new()

@@ -1,8 +1,7 @@
 // A Session runs the view with no terminal.
-import ./app { sample_app }
 import ./book { Book }
 import ./class { PupilId }
-import ./game { game_around }
+import ./game { sample_game }
 import ./news
 import ./score
 import ./skills
@@ -18,18 +17,10 @@ pub fn play(edit game: Game, keys: Str, size: (Int, Int) = (80, 24)) -> Frame {
   render(edit session, edit game)
 }
 
-// This is for the tests that are about one term, and not about the book.
-fn press(edit app: App, keys: Str, size: (Int, Int) = (80, 24)) -> Frame {
-  var game = game_around(app)
-  frame = play(edit game, keys, size)
-  app = game.app
-  frame
-}
-
 // Returns the text on the screen after these keys, with each run of spaces cut to one.
 fn screen_after(keys: Str) -> Text {
-  var app = sample_app()
-  press(edit app, keys).text().lines().map(line => line.words().list().join(" ")).join("\n")
+  var game = sample_game()
+  play(edit game, keys).text().lines().map(line => line.words().list().join(" ")).join("\n")
 }
 
 test "the register shows each child's age, languages, market day, skills and gain" {
@@ -41,9 +32,9 @@ test "the register shows each child's age, languages, market day, skills and gai
 }
 
 test "every absence of the term is on the screen on the first morning" (number: Int) {
-  var app = App.new(number)
-  screen = press(edit app, "").text()
-  for pupil, child in app.term.pupils {
+  var game = new_game(number)
+  screen = play(edit game, "").text()
+  for pupil, child in game.app.term.pupils {
     row = screen.lines()[3 + pupil]
     expect row.contains(child.name) and child.market_day > 1
     expect row.char_list()[15..19] == "{child.market_day}".pad_start(4).char_list()
@@ -51,25 +42,25 @@ test "every absence of the term is on the screen on the first morning" (number: 
 }
 
 test "the arrows and hjkl move the cursor, which wraps around" {
-  var app = sample_app()
-  expect ui.highlighted_text(press(edit app, each("j", "\x1b[B"))).contains("★")
-  _ = press(edit app, each("kkhhl", "\x1b[A\x1b[A\x1b[D\x1b[D\x1b[C"))
-  expect app.pupil == 11 and app.skill == :accounts
+  var game = sample_game()
+  expect ui.highlighted_text(play(edit game, each("j", "\x1b[B"))).contains("★")
+  _ = play(edit game, each("kkhhl", "\x1b[A\x1b[A\x1b[D\x1b[D\x1b[C"))
+  expect game.app.pupil == 11 and game.app.skill == :accounts
 }
 
 test "a terminal that's too small says so" {
-  var app = sample_app()
-  expect press(edit app, "", each((79, 24), (80, 23))).text().contains("80 by 24")
+  var game = sample_game()
+  expect play(edit game, "", each((79, 24), (80, 23))).text().contains("80 by 24")
 }
 
 test "the game waits while the terminal is too small to show it" {
-  var app = sample_app()
-  _ = press(edit app, each("\r", "s", "t"), (100, 15))
-  expect app == sample_app()
+  var game = sample_game()
+  _ = play(edit game, each("\r", "s", "t"), (100, 15))
+  expect game == sample_game()
 }
 
 test "the keys work again as soon as the terminal is large enough" {
-  var game = game_around(sample_app()), session = ui.Session.new((100, 15))
+  var game = sample_game(), session = ui.Session.new((100, 15))
   session.send_keys("ttt")
   _ = render(edit session, edit game)
   session.resize((80, 24))
@@ -150,19 +141,20 @@ test "a skill that will be lost tonight is flagged until a lesson saves it" {
 }
 
 test "the next market is announced each morning" {
-  var app = App.new(1)
-  names = app.term.pupils.filter(child => child.market_day == 7).map(child => child.name).join(", ")
-  expect press(edit app, "ttt").text().contains("Away at the market on day 7: {names}.")
-  expect press(edit app, "tt").text().contains("Away at the market tomorrow: {names}.")
-  expect press(edit app, "t").text().contains("Away at the market today: {names}.")
-  expect press(edit app, "ttttt").text().contains("No more markets this term.")
+  var game = new_game(1)
+  names =
+    game.app.term.pupils.filter(child => child.market_day == 7).map(child => child.name).join(", ")
+  expect play(edit game, "ttt").text().contains("Away at the market on day 7: {names}.")
+  expect play(edit game, "tt").text().contains("Away at the market tomorrow: {names}.")
+  expect play(edit game, "t").text().contains("Away at the market today: {names}.")
+  expect play(edit game, "ttttt").text().contains("No more markets this term.")
 }
 
 test "each morning, the header, the register, the circles and the notice agree on who's away" {
-  var app = App.new(each(1, 2, 3))
-  announced = copy app.term.pupils
+  var game = new_game(each(1, 2, 3))
+  announced = copy game.app.term.pupils
   for day in 1..=12 {
-    screen = press(edit app, if day == 1 { "" } else { "st" }).text()
+    screen = play(edit game, if day == 1 { "" } else { "st" }).text()
     lines = screen.lines()
     marks = "●●▲●●●▲●●●▲●".char_list()[..day] + "··△···△···△·".char_list()[day..]
     expect lines[0].char_list()[45..57] == marks
@@ -199,7 +191,7 @@ test "the term ends with a report on everyone" {
 }
 
 test "the report ignores the morning's keys, and r and n begin another term" {
-  var game = game_around(App.new(-5))
+  var game = new_game(-5)
   report_text = play(edit game, "t".repeat(12)).text()
   expect play(edit game, "tj\rx").text() == report_text
   _ = play(edit game, "r")
@@ -209,21 +201,21 @@ test "the report ignores the morning's keys, and r and n begin another term" {
 }
 
 test "leaving every morning to the substitute ties the score to beat" {
-  var app = App.new(7)
-  expect press(edit app, "").text().contains("To beat {app.score_to_beat}")
-  screen = press(edit app, "st".repeat(12)).text()
-  expect screen.contains("Score {app.score_to_beat},") and screen.contains("You matched")
+  var game = new_game(7)
+  expect play(edit game, "").text().contains("To beat {game.app.score_to_beat}")
+  screen = play(edit game, "st".repeat(12)).text()
+  expect screen.contains("Score {game.app.score_to_beat},") and screen.contains("You matched")
 }
 
 test "the floor shows beside the score to beat on every morning, and in the report" {
   (number, floor, to_beat) = each((7, 6, 21), (752, 3, 13), (2, 6, 21), (5, 7, 22))
-  var app = App.new(number)
+  var game = new_game(number)
   for keys in uneven_term {
-    expect press(edit app, keys).text().lines()[1].contains("Floor +{floor}   To beat {to_beat}")
-    _ = press(edit app, "tut")
+    expect play(edit game, keys).text().lines()[1].contains("Floor +{floor}   To beat {to_beat}")
+    _ = play(edit game, "tut")
   }
 
-  expect press(edit app, "")
+  expect play(edit game, "")
     .text()
     .contains("scores {to_beat} with this class. The floor is a gain of +{floor}.")
 }
@@ -269,7 +261,7 @@ test "any keys keep one past morning for each day, and highlight a leader who is
   choices: List<u8>,
 ) {
   set_time_limit(120s)
-  var game = game_around(App.new(number)), session = ui.Session.new((80, 24))
+  var game = new_game(number), session = ui.Session.new((80, 24))
   _ = render(edit session, edit game)
   for choice in choices {
     events = session.active_events()
@@ -296,7 +288,7 @@ test "in any window, a key's effect can be seen, and work is lost only after a v
   steps: List<Step>,
 ) {
   set_time_limit(120s)
-  var game = game_around(App.new(1)), session = ui.Session.new(window.size)
+  var game = new_game(1), session = ui.Session.new(window.size)
   _ = play(edit game, each("?", "\r", "t".repeat(12)))
   game.is_saved = each(true, false)
   var screen = render(edit session, edit game).text()
@@ -326,17 +318,16 @@ test "the panel says who is waiting for a skill that the child has" {
 }
 
 test "a crowded panel still has all of its parts" {
-  var app = App.new(23)
-  app.move_cursor(Int(skills.Skill.counting), 8 - app.pupil)
-  screen = press(edit app, "st".repeat(6) + "s").text()
+  var game = new_game(23)
+  screen = play(edit game, keys_to(game, "Inti") + "lll" + "st".repeat(6) + "s").text()
   panel = screen.lines()[17..21].map(line => line.trim()).join(" ")
   expect panel.contains("Nobody can give this lesson now. · Not from: Teacher, Lucho,")
   expect panel.contains("Wayra (at the market)") and panel.contains("Could pass it on to: Nina")
 }
 
 test "the first Enter of a term seats a child with the teacher" (number: Int) {
-  var app = App.new(number)
-  expect press(edit app, "\r").text().contains("Teacher: Letters")
+  var game = new_game(number)
+  expect play(edit game, "\r").text().contains("Teacher: Letters")
 }
 
 // The claims stop short of the screen, so the tests below read the rules back from what it shows.
@@ -363,10 +354,10 @@ fn gain_text(gain: Int, gains: [Int]) -> Text {
 const uneven_term = ["\r", "s", "sx", "", "", "", "s", "l\rs", "sjx", "s", "", "s"]
 
 test "the gains, marks and scores on every screen follow from the skills in the register" {
-  var app = App.new(each(1, 2, 3)), promised = 0
-  at_start = points_shown(press(edit app, "").text().lines())
+  var game = new_game(each(1, 2, 3)), promised = 0
+  at_start = points_shown(play(edit game, "").text().lines())
   for keys in uneven_term {
-    screen = press(edit app, keys).text()
+    screen = play(edit game, keys).text()
     lines = screen.lines()
     points = points_shown(lines)
     gains = List.filled_by(12, pupil => points[pupil] - at_start[pupil])
@@ -377,45 +368,45 @@ test "the gains, marks and scores on every screen follow from the skills in the 
     (now, tonight) = header.cut_text(" → ")
     expect now == "Score {promised}" and gains.sorted()[..3].sum() == promised
     if tonight is some(number) { promised = number.to_int() else panic("a score is a number") }
-    _ = press(edit app, "t")
+    _ = play(edit game, "t")
   }
 
-  report_text = press(edit app, "").text()
+  report_text = play(edit game, "").text()
   shown = report_text.lines()[3..15].map(line => columns_of(line, 45, 49))
-  final_gains = score.gains(app.term).map(gain => Int(gain))
+  final_gains = score.gains(game.app.term).map(gain => Int(gain))
   expect shown == final_gains.map(gain => gain_text(gain, final_gains))
   expect report_text.contains("Score {promised},") and final_gains.sorted()[..3].sum() == promised
 }
 
 test "the list of circles has every child once, and each learner under their own leader" {
-  var app = App.new(each(1, 2, 3))
+  var game = new_game(each(1, 2, 3))
   for keys in uneven_term {
-    circles = press(edit app, keys).text().lines()[3..16].map(line => columns_of(line, 62, 80))
-    for pupil, child in app.term.pupils {
+    circles = play(edit game, keys).text().lines()[3..16].map(line => columns_of(line, 62, 80))
+    for pupil, child in game.app.term.pupils {
       expect circles.count(line => line.contains(child.name)) == 1
       row = circles.find_where(line => line.contains(child.name)) else panic("it was just counted")
-      expect circles[row].contains(":") == (app.term.seats[pupil] is none)
-      if app.term.seats[pupil] is some(lesson) {
+      expect circles[row].contains(":") == (game.app.term.seats[pupil] is none)
+      if game.app.term.seats[pupil] is some(lesson) {
         expect circles[..row].last_where(line => line.contains(":"))
-          == "{app.term.name(lesson.leader)}: {lesson.skill.title}"
+          == "{game.app.term.name(lesson.leader)}: {lesson.skill.title}"
       }
     }
 
-    _ = press(edit app, "t")
+    _ = play(edit game, "t")
   }
 }
 
 // Returns the keys that move the cursor from where it is to this child.
-fn keys_to(app: App, name: Str) -> Text {
-  row = app.term.pupils.find_where(child => child.name == name) else panic("no such child")
-  "j".repeat((row - app.pupil).floor_mod(12))
+fn keys_to(game: Game, name: Str) -> Text {
+  row = game.app.term.pupils.find_where(child => child.name == name) else panic("no such child")
+  "j".repeat((row - game.app.pupil).floor_mod(12))
 }
 
 // Leaves a term to the substitute, but frees one child on these days. Returns the report.
 fn report_without(number: Int, name: Str, days: [Int]) -> Text {
-  var app = App.new(number)
+  var game = new_game(number)
   days_keys = List.filled_by(12, index => if days.has(index + 1) { "sxt" } else { "st" })
-  press(edit app, keys_to(app, name) + days_keys.join("")).text()
+  play(edit game, keys_to(game, name) + days_keys.join("")).text()
 }
 
 fn verdict_in(report_text: Str) -> Text { report_text.lines()[20].trim() }
@@ -448,8 +439,8 @@ test "with one child a point under the floor, it can do neither" {
 }
 
 test "the verdict names three of those left behind, and counts the rest" {
-  var app = App.new(7)
-  screen = press(edit app, "\r" + "t".repeat(12)).text()
+  var game = new_game(7)
+  screen = play(edit game, "\r" + "t".repeat(12)).text()
   expect screen.contains("Score -3,")
   expect verdict_in(screen) == "Left behind, under the floor: Rumi, Julia, Urpi and 9 more."
 }
@@ -479,22 +470,24 @@ test "the verdict names those under the floor, and speaks of the score only if t
   plans: List<Plan>,
 ) {
   set_time_limit(120s)
-  var app = App.new(number)
-  floor = max(score.gains(substitute.whole_term(app.term.pupils)).min() else panic("no pupils"), 1)
+  var game = new_game(number)
+  floor =
+    max(score.gains(substitute.whole_term(game.app.term.pupils)).min() else panic("no pupils"), 1)
   keys = List.filled_by(12, day => keys_for(plans.get(day) else :as_usual)).join("")
-  screen = press(edit app, keys).text()
+  screen = play(edit game, keys).text()
 
   var names = List<Text>()
-  gained = score.gains(app.term)
+  gained = score.gains(game.app.term)
   for gain in -18..floor {
-    for pupil, child in app.term.pupils {
+    for pupil, child in game.app.term.pupils {
       if gained[pupil] == gain { names.push(child.name) }
     }
   }
 
   if names.is_empty() {
     expect not screen.lower_ascii().contains("left behind")
-    expect verdict_in(screen).contains("You matched") == (score.of(app.term) == app.score_to_beat)
+    expect verdict_in(screen).contains("You matched")
+      == (score.of(game.app.term) == game.app.score_to_beat)
   } else {
     others = if names.size > 3 { " and {names.size - 3} more" } else { "" }
     expect verdict_in(screen)
@@ -510,22 +503,22 @@ fn report_row(report_text: Str, name: Str) -> List<Text> {
 }
 
 test "a skill that was learned and then lost is marked as forgotten" {
-  var app = App.new(7)
-  screen = press(edit app, "\r" + "t".repeat(12)).text()
+  var game = new_game(7)
+  screen = play(edit game, "\r" + "t".repeat(12)).text()
   expect report_row(screen, "Sami")[0] == "·"
   expect report_row(screen, "Chaska").last() == "0"
   expect report_row(screen, "Chaska")[0] == "×"
 }
 
 test "a skill that was lost and then learned again is marked as learned" {
-  var app = App.new(7)
-  row = report_row(press(edit app, "\r" + "t".repeat(11) + "\rt").text(), "Chaska")
+  var game = new_game(7)
+  row = report_row(play(edit game, "\r" + "t".repeat(11) + "\rt").text(), "Chaska")
   expect row[0] == "●" and row.last() == "+1"
 }
 
 test "a lesson that was taken back leaves no mark" {
-  var app = App.new(7)
-  expect report_row(press(edit app, "\rtux" + "t".repeat(12)).text(), "Chaska")[0] == "·"
+  var game = new_game(7)
+  expect report_row(play(edit game, "\rtux" + "t".repeat(12)).text(), "Chaska")[0] == "·"
 }
 
 // Returns this child's cell for each skill in a morning's register.
@@ -540,12 +533,12 @@ test "each mark in the report follows from what the register showed on the term'
   plans: List<Plan>,
 ) {
   set_time_limit(120s)
-  var app = App.new(number), screens: List<Text> = [press(edit app, "").text()]
+  var game = new_game(number), screens: List<Text> = [play(edit game, "").text()]
   for day in 0..12 {
-    screens.push(press(edit app, keys_for(plans.get(day) else :no_circles)).text())
+    screens.push(play(edit game, keys_for(plans.get(day) else :no_circles)).text())
   }
 
-  for pupil, child in app.term.pupils {
+  for pupil, child in game.app.term.pupils {
     mornings = screens[..12].map(screen => register_cells(screen.lines(), pupil))
     marks = report_row(screens[12], child.name)
     for index, skill in skills.Skill.all {
@@ -733,7 +726,7 @@ test "after one seat is changed, the later days get their old circles and a new 
   _ = play(edit game, usual_term)
   had = game.app.past
   expect play(edit game, "uuu").text().contains("Day 10 of 12")
-  screen = play(edit game, keys_to(game.app, "Chaska") + "xtptpt").text()
+  screen = play(edit game, keys_to(game, "Chaska") + "xtptpt").text()
   expect game.app.past[10].seats == had[10].seats and game.app.past[11].seats == had[11].seats
   expect screen.contains("Score 19, from the three who gained least: Killa +6, Pablo +6, Rumi +7.")
   expect not screen.lower_ascii().contains("left behind")
@@ -749,7 +742,7 @@ test "a child who already has a seat keeps it through p" {
 test "leaving an empty morning keeps what's remembered, and leaving any other replaces it" {
   var game = back_on_day_3()
   expect circles_shown(play(edit game, "utp")) == day_3_circles
-  again = play(edit game, keys_to(game.app, "Chaska") + "xutp")
+  again = play(edit game, keys_to(game, "Chaska") + "xutp")
   expect circles_shown(again) == "{sums_circle} Rumi: Reading └ Pablo"
   expect again.text().contains("Chaska: alone")
 }
@@ -789,7 +782,7 @@ test "p leaves out the seats that a change to an earlier day has ruled out" {
   _ = play(edit game, "u")
 
   // Rumi learned Reading on day 2, so without that lesson he has none to pass on.
-  expect circles_shown(play(edit game, keys_to(game.app, "Rumi") + "xtp")) == sums_circle
+  expect circles_shown(play(edit game, keys_to(game, "Rumi") + "xtp")) == sums_circle
   expect Book.from_bytes(game.book.to_bytes()) == game.book
 }
 
@@ -815,7 +808,7 @@ fn p_notice(frame: Frame) -> Text? {
 fn without_pablo() -> Game {
   var game = new_game(7)
   _ = play(edit game, "ststsuu")
-  expect p_notice(play(edit game, keys_to(game.app, "Julia") + "xtp")) is none
+  expect p_notice(play(edit game, keys_to(game, "Julia") + "xtp")) is none
   _ = play(edit game, "tp")
   game
 }
@@ -827,7 +820,7 @@ test "p names the child whom it left out, until the circles or the day change" {
   expect circles_shown(third) == "{sums_circle} Rumi: Reading └ Chaska"
   expect third.text().contains(news.next_market(game.app.term))
   expect p_notice(play(edit game, each("jl", "b\x1b"))) == "Not put back: Pablo"
-  expect p_notice(play(edit game, keys_to(game.app, "Chaska") + "x")) is none
+  expect p_notice(play(edit game, keys_to(game, "Chaska") + "x")) is none
 
   again = play(edit game, "p")
   expect p_notice(again) == "Not put back: Pablo" and circles_shown(again) == circles_shown(third)
@@ -847,7 +840,7 @@ test "a p that seats nobody names three and counts the rest, and isn't a change"
 test "after one seat is changed on day 4, each later day says whom that cost a seat" {
   var game = new_game(7)
   _ = play(edit game, usual_term + "u".repeat(9))
-  _ = play(edit game, keys_to(game.app, "Chaska") + "x")
+  _ = play(edit game, keys_to(game, "Chaska") + "x")
   for names in ["", "Chaska", "", "Rumi", "Chaska", "Chaska", "Killa", "Killa, Chaska"] {
     expect p_notice(play(edit game, "tp"))
       == if names.is_empty() { none } else { "Not put back: {names}" }
