@@ -8,9 +8,11 @@ import server/scenarios {
   wait, write_file,
 }
 import ./book { forbidden_book }
+import ./classroom {
+  book_rows, circles_shown, day_3_circles, names_p, new_game, no_circles, play, says_not_saved,
+}
 import ./game { Game }
 import ./main
-import ./view { book_rows, circles_shown, day_3_circles, names_p, new_game, no_circles, play }
 
 with scenarios
 
@@ -266,8 +268,6 @@ fn backup() -> List<u8> {
   _ = play(edit game, "st".repeat(12))
   game.book.to_bytes()
 }
-
-fn says_not_saved(frame: tui.Frame) -> Bool { frame.text().contains("Not saved") }
 
 test "a book that's copied or moved into place during play is left alone, and q asks" {
   restored = backup()

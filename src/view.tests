@@ -1,27 +1,14 @@
-// A Session runs the view with no terminal.
 import ./book { Book }
 import ./class { PupilId }
+import ./classroom {
+  book_rows, circles_shown, columns_of, day_3_circles, keys_to, names_p, new_game, no_circles, play,
+  render, screen_after, sums_circle, usual_term,
+}
 import ./game { sample_game }
 import ./news
 import ./score
 import ./skills
 import ./substitute
-
-fn render(edit session: ui.Session, edit game: Game) -> Frame {
-  session.render((edit provider) => with ui.View = edit provider { show(edit game) })
-}
-
-pub fn play(edit game: Game, keys: Str, size: (Int, Int) = (80, 24)) -> Frame {
-  var session = ui.Session.new(size)
-  session.send_keys(keys)
-  render(edit session, edit game)
-}
-
-// Returns the text on the screen after these keys, with each run of spaces cut to one.
-fn screen_after(keys: Str) -> Text {
-  var game = sample_game()
-  play(edit game, keys).text().lines().map(line => line.words().list().join(" ")).join("\n")
-}
 
 test "the register shows each child's age, languages, market day, skills and gain" {
   screen = screen_after("")
@@ -330,11 +317,6 @@ test "the first Enter of a term seats a child with the teacher" (number: Int) {
   expect play(edit game, "\r").text().contains("Teacher: Letters")
 }
 
-// The claims stop short of the screen, so the tests below read the rules back from what it shows.
-fn columns_of(line: Str, from: Int, to: Int) -> Text {
-  line.pad_end(80).char_list()[from..to].map(char => "{char}").join("").trim()
-}
-
 // Adds up each pupil's points from the symbols in their row of the register.
 fn points_shown(lines: [Str]) -> List<Int> {
   lines[3..15].map(line => columns_of(line, 20, 56).char_list().sum(symbol => match symbol {
@@ -394,12 +376,6 @@ test "the list of circles has every child once, and each learner under their own
 
     _ = play(edit game, "t")
   }
-}
-
-// Returns the keys that move the cursor from where it is to this child.
-fn keys_to(game: Game, name: Str) -> Text {
-  row = game.app.term.pupils.find_where(child => child.name == name) else panic("no such child")
-  "j".repeat((row - game.app.pupil).floor_mod(12))
 }
 
 // Leaves a term to the substitute, but frees one child on these days. Returns the report.
@@ -554,25 +530,8 @@ test "each mark in the report follows from what the register showed on the term'
   }
 }
 
-// Returns a game on an empty book, after the page of rules.
-pub fn new_game(class_number: Int) -> Game {
-  var game = Game.new(Book.new(), class_number)
-  _ = play(edit game, "\r")
-  game
-}
-
-const usual_term = "st".repeat(12)
-
 // In class 7 this frees Chaska on day 2, which scores 22 and leaves Pablo behind.
 const term_without_chaska = "stsxt" + "st".repeat(10)
-
-// Returns the rows of the book's page, with each run of spaces cut to one.
-pub fn book_rows(frame: Frame) -> List<Text> {
-  screen = frame.text()
-  expect screen.contains("The school book")
-  rows = screen.lines()[3..21].filter(line => not line.is_blank())
-  rows.map(line => line.words().list().join(" "))
-}
 
 fn best_line(report_frame: Frame) -> Text { report_frame.text().lines()[21].trim() }
 
@@ -677,20 +636,6 @@ fn back_on_day_3() -> Game {
   _ = play(edit game, "stststsuut")
   game
 }
-
-// Returns the list of circles as one line, without the children who are alone or away.
-pub fn circles_shown(frame: Frame) -> Text {
-  rows = frame.text().lines()[3..16].map(line => columns_of(line, 62, 80))
-  rows
-    .filter(row => not (row.is_empty() or row.ends_with("alone") or row.ends_with("market")))
-    .join(" ")
-}
-
-pub fn names_p(frame: Frame) -> Bool { frame.text().contains("p: remembered circles") }
-
-pub const no_circles = "Teacher: free"
-const sums_circle = "Teacher: Sums ├ Urpi ├ Elena ├ Killa └ Mayta"
-pub const day_3_circles = "{sums_circle} Rumi: Reading ├ Pablo └ Chaska"
 
 test "p puts back each day's circles, as far as the day that was left" {
   var game = back_on_day_3()
