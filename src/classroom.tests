@@ -88,11 +88,16 @@ pub fn columns_of(line: Str, from: Int, to: Int) -> Text {
   line.pad_end(80).char_list()[from..to].map(char => "{char}").join("").trim()
 }
 
+// Returns each row to the right of the register's border. A learner's row is indented.
+pub fn circle_rows(frame: Frame) -> List<Text> {
+  frame.text().lines()[3..16].map(line => "{columns_of(line, 60, 80).strip_prefix("│ ") else ""}")
+}
+
 // Returns the list of circles as one line, without the children who are alone or away.
 pub fn circles_shown(frame: Frame) -> Text {
-  rows = frame.text().lines()[3..16].map(line => columns_of(line, 62, 80))
-  rows
+  circle_rows(frame)
     .filter(row => not (row.is_empty() or row.ends_with("alone") or row.ends_with("market")))
+    .map(row => row.trim())
     .join(" ")
 }
 

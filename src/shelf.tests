@@ -9,12 +9,15 @@ import server/scenarios {
 }
 import ./book { forbidden_book }
 import ./classroom {
-  book_rows, circles_shown, day_3_circles, names_p, new_game, no_circles, play, says_not_saved,
+  book_rows, circle_rows, circles_shown, day_3_circles, keys_to, names_p, new_game, no_circles,
+  play, says_not_saved, usual_term,
 }
 import ./game { Game }
 import ./main
 
 with scenarios
+
+const book_file = "school/book"
 
 fn on_a_machine(scene: fn()) { scenarios.run(main.main, autostart: false, scene) }
 
@@ -44,10 +47,6 @@ fn restart(game: HostProcess) -> HostProcess {
   start_game()
 }
 
-fn teachers_circle(screen: Str) -> Text {
-  screen.lines()[3..8].map(line => line.cut_text("│ ").1 else "").join("")
-}
-
 test "a term comes back with its circles and its earlier mornings, after q or a kill" {
   on_a_machine(() => {
     first = start_game("--class 7")
@@ -56,15 +55,15 @@ test "a term comes back with its circles and its earlier mornings, after q or a 
     wait(1s)
 
     game = start_game()
-    today = press(game, "").text()
-    expect today == shown
-    expect today.contains("Day 3 of 12") and today.contains("Class 7 ")
-    expect today.contains("Score 3 → 2")
-    expect teachers_circle(today) == "Teacher: Sums ├ Urpi ├ Elena ├ Killa └ Mayta"
+    today = press(game, "")
+    expect today.text() == shown
+    expect shown.contains("Day 3 of 12") and shown.contains("Class 7 ")
+    expect shown.contains("Score 3 → 2") and circles_shown(today) == day_3_circles
 
-    yesterday = press(game, "u").text()
-    expect yesterday.contains("Day 2 of 12")
-    expect teachers_circle(yesterday) == "Teacher: Reading ├ Rumi ├ Julia ├ Urpi └ Yaku"
+    yesterday = press(game, "u")
+    expect yesterday.text().contains("Day 2 of 12")
+    expect circle_rows(yesterday)[..5]
+      == ["Teacher: Reading", " ├ Rumi", " ├ Julia", " ├ Urpi", " └ Yaku"]
   })
 }
 
@@ -98,17 +97,14 @@ test "a best outlasts going back from the report, a restart and dropping the ter
   on_a_machine(() => {
     first = start_game("--class 2")
     register = press(first, "\r").text()
-    rows = register.lines()[3..15]
-    some(cursor) = rows.find_where(row => row.starts_with("▸")) else panic("there's no cursor")
-    some(rosa) = rows.find_where(row => row.contains("Rosa ")) else panic("she's in class 2")
-    keys = "j".repeat((rosa - cursor).floor_mod(12)) + "stststsxt" + "st".repeat(8)
+    keys = keys_to(new_game(2), "Rosa") + "stststsxt" + "st".repeat(8)
     expect press(first, keys).text().contains("Score 22,")
-    last_day = teachers_circle(press(first, "u").text())
+    last_day = circle_rows(press(first, "u"))
 
     game = restart(first)
-    today = press(game, "").text()
-    expect today.contains("Day 12 of 12") and today.contains("Class 2 ")
-    expect teachers_circle(today) == last_day and last_day.contains("└")
+    today = press(game, "")
+    expect today.text().contains("Day 12 of 12") and today.text().contains("Class 2 ")
+    expect circle_rows(today) == last_day and last_day[..5].any(row => row.contains("└"))
     page = press(game, "b")
     expect book_rows(page) == ["▸ 2 12 21 22 beat"] and page.text().contains("Classes beaten: 1")
     expect press(game, "dn").text() == page.text()
@@ -161,9 +157,9 @@ test "a second game is refused while the first plays on, and so is a book that's
 
 test "a book that breaks the rules, or can't be read, is refused" {
   on_a_machine(() => {
-    write_file("school/book", forbidden_book().to_bytes())
+    write_file(book_file, forbidden_book().to_bytes())
     expect refusal() == "one-teacher: the book in school holds a term that the rules don't allow"
-    main_host().edit_disk(disk => disk.denied.push("school/book"))
+    main_host().edit_disk(disk => disk.denied.push(book_file))
     expect refusal() == "one-teacher: the book in school can't be read: access is denied"
   })
 }
@@ -186,13 +182,13 @@ test "play goes on while the disk fails, and the next change after that saves ev
     first = start_game("--class 7")
     _ = press(first, "\rst")
     set_disk_fault(each(scenarios.DiskFault.full, scenarios.DiskFault.error))
-    expect press(first, "st").text().contains("Not saved")
+    expect says_not_saved(press(first, "st"))
     expect press(first, "q").text().contains("(y/n)")
-    expect press(first, "nbn").text().contains("Not saved")
+    expect says_not_saved(press(first, "nbn"))
 
     set_disk_fault(:ok)
-    expect press(first, "j").text().contains("Not saved")
-    expect not press(first, "t").text().contains("Not saved")
+    expect says_not_saved(press(first, "j"))
+    expect not says_not_saved(press(first, "t"))
     rows = book_rows(press(restart(first), "b"))
     expect rows.size == 2 and rows[1] == "7 3 21"
   })
@@ -206,17 +202,17 @@ test "a folder that can't be made at the start is made and locked by a later cha
   on_a_machine(() => {
     set_working_folder_mode(0o555)
     first = start_game("--class 7")
-    expect press(first, "\rst").text().contains("Not saved")
+    expect says_not_saved(press(first, "\rst"))
     expect not main_host().edit_disk(disk => disk.is_folder("school"))
 
     set_working_folder_mode(0o755)
-    shown = press(first, "s").text()
-    expect not shown.contains("Not saved") and refusal().contains("in use")
-    expect press(restart(first), "").text() == shown
+    shown = press(first, "s")
+    expect not says_not_saved(shown) and refusal().contains("in use")
+    expect press(restart(first), "").text() == shown.text()
   })
 }
 
-test "but a book that another game has begun there meanwhile is left alone" {
+test "a book that another game has begun in a folder that this one couldn't make is left alone" {
   on_a_machine(() => {
     set_working_folder_mode(0o555)
     first = start_game("--class 7")
@@ -227,7 +223,7 @@ test "but a book that another game has begun there meanwhile is left alone" {
     _ = press(second, "\rst")
     if each(false, true) { quit(second) }
     before = files_on_disk()
-    expect press(first, "st").text().contains("Not saved") and files_on_disk() == before
+    expect says_not_saved(press(first, "st")) and files_on_disk() == before
   })
 }
 
@@ -254,18 +250,16 @@ test "a folder that's removed during play is made and locked again by the next c
     first = start_game("--class 7")
     _ = press(first, "\rst")
     main_host().run_function(() => io.remove_tree("school"))
-    shown = press(first, "s").text()
-    expect not shown.contains("Not saved") and refusal().contains("in use")
-    expect press(restart(first), "").text() == shown
+    shown = press(first, "s")
+    expect not says_not_saved(shown) and refusal().contains("in use")
+    expect press(restart(first), "").text() == shown.text()
   })
 }
-
-const book_file = "school/book"
 
 // Returns a book in which class 2 has been played as usual for twelve days.
 fn backup() -> List<u8> {
   var game = new_game(2)
-  _ = play(edit game, "st".repeat(12))
+  _ = play(edit game, usual_term)
   game.book.to_bytes()
 }
 
@@ -278,7 +272,7 @@ test "a book that's copied or moved into place during play is left alone, and q 
       write_file(book_file, restored)
     } else {
       write_file("copy", restored)
-      main_host().run_function(() => io.rename("copy", "school/book"))
+      main_host().run_function(() => io.rename("copy", book_file))
     }
 
     expect says_not_saved(press(first, "s")) and press(first, "q").text().contains("(y/n)")
@@ -339,7 +333,7 @@ fn make_link(target: Path, at: Path) {
 }
 
 fn book_link_target() -> List<u8> {
-  main_host().run_function(() => file_details.link_target("school/book"))
+  main_host().run_function(() => file_details.link_target(book_file))
 }
 
 const link_refusal =
@@ -348,7 +342,7 @@ const link_refusal =
 test "a book that's a link is refused, so two games can't play on one book through it" {
   on_a_machine(() => {
     main_host().run_function(() => io.make_folders("school/s"))
-    make_link("s/book", "school/book")
+    make_link("s/book", book_file)
     expect refusal() == link_refusal and book_link_target() == "s/book".bytes
     expect main_host().run_function(() => io.list_names("school/s")).is_empty()
 
@@ -363,12 +357,12 @@ test "a pipe in place of the book doesn't hold up a change" {
   on_a_machine(() => {
     game = start_game("--class 7")
     _ = press(game, "\r")
-    main_host().run_function(() => file_details.make_pipe("school/book", 0o644))
+    main_host().run_function(() => file_details.make_pipe(book_file, 0o644))
     expect says_not_saved(press(game, "t"))
   })
 }
 
-// Where a link at school/book may lead.
+// Where a link in place of the book may lead.
 type Target = beside | below | outside | folder | itself
 
 // Puts a link in place of the book. If it leads to a file, that has these contents or is missing.
@@ -384,11 +378,11 @@ fn link_book(target: Target, contents: List<u8>?) {
   main_host().run_function(() => {
     io.make_folders("school/s")
     io.make_folders("elsewhere")
-    io.remove("school/book")
+    io.remove(book_file)
   })
 
   if file is some(name) and contents is some(saved) { write_file(name, saved) }
-  make_link(path, "school/book")
+  make_link(path, book_file)
 }
 
 test "wherever a link leads, it's left alone, during play and at the start" {
@@ -405,7 +399,7 @@ test "wherever a link leads, it's left alone, during play and at the start" {
       expect refusal() == link_refusal and book_link_target() == target
     } else {
       expect book_link_target() == target
-      main_host().run_function(() => io.remove("school/book"))
+      main_host().run_function(() => io.remove(book_file))
       shown = press(game, "t")
       expect not says_not_saved(shown) and press(restart(game), "").text() == shown.text()
     }
@@ -536,7 +530,7 @@ fn Watch.apply(edit self, event: Event) {
     :damage(at) => if found is some(contents) and at < contents.size {
       write_file(book_file, concat([contents[..at], [~contents[at]], contents[at + 1..]]))
     }
-    :remove => main_host().run_function(() => io.remove("school/book"))
+    :remove => main_host().run_function(() => io.remove(book_file))
     :new_folder(has_copy, has_rival) => {
       @end_rival()
       main_host().run_function(() => io.remove_tree("school"))
@@ -625,7 +619,8 @@ test "whatever fails during a change, the term that was last shown comes back" {
     expect above_keys(press(first, "\r" + earlier)) == before
     _ = simulate(() => press(first, "s"))
     wait(1m)
-    shown = above_keys(press(first, ""))
+    frame = press(first, "")
+    shown = above_keys(frame)
     was_stopped = first.exit_code() is not none
     if each(false, true) { power_loss() } else { first.signal(:kill) }
     wait(1s)
@@ -636,7 +631,7 @@ test "whatever fails during a change, the term that was last shown comes back" {
     expect again == before or again == after
 
     // A game that's stopped between saving a change and showing it gives that change back.
-    expect again == shown or shown.contains("Not saved") or (was_stopped and shown == before)
+    expect again == shown or says_not_saved(frame) or (was_stopped and shown == before)
   })
 }
 

@@ -126,7 +126,7 @@ test "a seat that the child's or the helper's knowledge no longer allows isn't p
   expect term.seats == circles([allowed])
 }
 
-test "nor is one that today's circles are in the way of" {
+test "a seat that today's circles are in the way of isn't put back" {
   (today, refused) = each(
     ((nina, from_teacher(:counting)), (beginners[1], from_teacher(:letters))),
     ((inti, from_teacher(:reading)), (beginners[1], from_helper(inti, :letters))),

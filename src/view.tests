@@ -1,8 +1,8 @@
 import ./book { Book }
 import ./class { PupilId }
 import ./classroom {
-  book_rows, circles_shown, columns_of, day_3_circles, keys_to, names_p, new_game, no_circles, play,
-  render, screen_after, sums_circle, usual_term,
+  book_rows, circle_rows, circles_shown, columns_of, day_3_circles, keys_to, names_p, new_game,
+  no_circles, play, render, says_not_saved, screen_after, sums_circle, usual_term,
 }
 import ./game { sample_game }
 import ./news
@@ -31,8 +31,9 @@ test "every absence of the term is on the screen on the first morning" (number: 
 test "the arrows and hjkl move the cursor, which wraps around" {
   var game = sample_game()
   expect ui.highlighted_text(play(edit game, each("j", "\x1b[B"))).contains("★")
-  _ = play(edit game, each("kkhhl", "\x1b[A\x1b[A\x1b[D\x1b[D\x1b[C"))
+  screen = play(edit game, each("kkhhl", "\x1b[A\x1b[A\x1b[D\x1b[D\x1b[C")).text()
   expect game.app.pupil == 11 and game.app.skill == :accounts
+  expect screen.lines()[3..15].find_where(row => row.starts_with("▸")) == 11
 }
 
 test "a terminal that's too small says so" {
@@ -57,7 +58,7 @@ test "the keys work again as soon as the terminal is large enough" {
 
 test "q's question shows in a terminal that's too small for the game" {
   var game = unsaved_game("t")
-  expect play(edit game, "", (100, 15)).text().contains("Not saved")
+  expect says_not_saved(play(edit game, "", (100, 15)))
   expect play(edit game, "q", (100, 15)).text().contains("Quit and lose the unsaved changes? (y/n)")
 }
 
@@ -73,9 +74,11 @@ test "the panel says who can give a lesson, and why the others can't" {
 
 test "Enter or Space nests a learner under the leader that Tab chose" {
   seat = each("\r", " ")
-  screen = screen_after("jj{seat}kkk\t{seat}")
-  circles = screen.lines()[3..8].map(line => line.cut_text("│ ").1 else "")
-  expect circles == ["Teacher: Letters", "└ Nina", "Rosa: Letters", "└ Kusi", "Tupaq: alone"]
+  keys = "jj{seat}kkk\t{seat}"
+  var game = sample_game()
+  expect circle_rows(play(edit game, keys))[..5]
+    == ["Teacher: Letters", " └ Nina", "Rosa: Letters", " └ Kusi", "Tupaq: alone"]
+  screen = screen_after(keys)
   expect screen.contains("Rosa 9 Q 7 <3>") and screen.contains("Nina 6 AS 7 (○)")
 }
 
@@ -190,7 +193,7 @@ test "the report ignores the morning's keys, and r and n begin another term" {
 test "leaving every morning to the substitute ties the score to beat" {
   var game = new_game(7)
   expect play(edit game, "").text().contains("To beat {game.app.score_to_beat}")
-  screen = play(edit game, "st".repeat(12)).text()
+  screen = play(edit game, usual_term).text()
   expect screen.contains("Score {game.app.score_to_beat},") and screen.contains("You matched")
 }
 
@@ -287,8 +290,9 @@ test "in any window, a key's effect can be seen, and work is lost only after a v
       :resize(other) => session.resize(other.size)
     }
 
-    screen = render(edit session, edit game).text()
-    expect screen.contains("Not saved") != game.is_saved
+    frame = render(edit session, edit game)
+    screen = frame.text()
+    expect says_not_saved(frame) != game.is_saved
     if session.has_quit() {
       expect game.is_saved or screen_before.contains("(y/n)")
       return
@@ -363,7 +367,7 @@ test "the gains, marks and scores on every screen follow from the skills in the 
 test "the list of circles has every child once, and each learner under their own leader" {
   var game = new_game(each(1, 2, 3))
   for keys in uneven_term {
-    circles = play(edit game, keys).text().lines()[3..16].map(line => columns_of(line, 62, 80))
+    circles = circle_rows(play(edit game, keys))
     for pupil, child in game.app.term.pupils {
       expect circles.count(line => line.contains(child.name)) == 1
       row = circles.find_where(line => line.contains(child.name)) else panic("it was just counted")
@@ -713,7 +717,7 @@ test "remembered circles are forgotten when a class is opened, or this term is d
   expect not names_p(third) and circles_shown(play(edit game, "p")) == no_circles
 }
 
-test "they outlast dropping another class's term, and going back to an empty first day" {
+test "remembered circles outlast dropping another class's term, and going back to an empty day 1" {
   var game = new_game(2)
   _ = play(edit game, "st")
   game.open(7)
