@@ -96,7 +96,7 @@ fn put_first(edit records: List<Record>, take record: Record) {
   if not record.mornings.is_empty() or not record.outcomes.is_empty() { records.insert(0, record) }
 }
 
-fn play_both(edit game: Game, edit records: List<Record>, move: Move) {
+fn play_against_book_model(edit game: Game, edit records: List<Record>, move: Move) {
   if game.app.term.is_over() and move is not :undo_day { return }
   before = mornings_of(game.app)
   game.play(move)
@@ -123,7 +123,7 @@ test "over any play, drops and restarts, the book agrees with a plain model" (st
   var game = Game.new(Book.new(), 1), records = List<Record>(), file = game.book.to_bytes()
   for step in steps.first_items(20) {
     changes_before = game.changes
-    for move in moves_for(step) { play_both(edit game, edit records, move) }
+    for move in moves_for(step) { play_against_book_model(edit game, edit records, move) }
     match step {
       :open(number) => game.open(number)
       :drop(number) => {
@@ -171,7 +171,7 @@ fn seated_by_hand(take morning: Term, seats: Seats?) -> Term {
   morning
 }
 
-fn play_and_compare(edit game: Game, edit left: List<Term>, move: Move) {
+fn play_against_put_back_model(edit game: Game, edit left: List<Term>, move: Move) {
   if game.app.term.is_over() and move is not :undo_day { return }
   before = game.app.term
   game.play(move)
@@ -189,7 +189,7 @@ test "over any play, the circles that are put back agree with a plain model, and
   set_time_limit(120s)
   var game = Game.new(Book.new(), 1), left = List<Term>()
   for step in [Step.finish(0)] + steps.first_items(20) {
-    for move in moves_for(step) { play_and_compare(edit game, edit left, move) }
+    for move in moves_for(step) { play_against_put_back_model(edit game, edit left, move) }
     match step {
       :open(number) => {
         game.open(number)
