@@ -118,3 +118,6 @@ pub fn book_rows(frame: Frame) -> List<Text> {
   rows = screen.lines()[3..21].filter(line => not line.is_blank())
   rows.map(line => line.words().list().join(" "))
 }
+
+// Returns the report's line on the class's best.
+pub fn best_line(report_frame: Frame) -> Text { report_frame.text().lines()[21].trim() }
