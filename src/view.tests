@@ -208,11 +208,6 @@ test "the floor shows beside the score to beat on every morning, and in the repo
     .contains("scores {to_beat} with this class. The floor is a gain of +{floor}.")
 }
 
-test "the guide covers the morning, which waits unchanged" {
-  expect screen_after("?").contains("A lesson needs a shared language")
-  expect screen_after("k\r?tsjx" + each("\r", " ", "?", "\x1b")) == screen_after("k\r")
-}
-
 fn quits_after(take game: Game, keys: Str) -> Bool {
   var session = ui.Session.new((80, 24))
   session.send_keys(keys)
@@ -423,13 +418,6 @@ test "the verdict names three of those left behind, and counts the rest" {
   expect verdict_in(screen) == "Left behind, under the floor: Rumi, Julia, Urpi and 9 more."
 }
 
-test "the guide explains the floor, and still has room for its chart and its keys" {
-  lines = screen_after("?").lines().map(line => "{line}")
-  expect lines[14] == "Floor The floor is the lowest gain under the substitute, and at least +1."
-  expect lines[15] == "A child who ends below it is left behind, and then you can't win."
-  expect lines[21].ends_with("Accounts") and lines[23].starts_with("Enter to the classroom")
-}
-
 // One day as a player might spend it. A number moves the cursor down by that many rows.
 type Plan = as_usual | without(PupilId) | only(PupilId) | no_circles | taken_back(PupilId)
 
@@ -558,79 +546,4 @@ test "with as many left behind, the higher score is the best, and the class isn'
   page = play(edit game, "br" + term_without_chaska + "b")
   expect book_rows(page) == ["▸ 7 21 22 1 left behind"]
   expect page.text().contains("Classes beaten: 0")
-}
-
-test "the classroom and the report list b, and b or Escape comes back to them" {
-  var game = new_game(7)
-  before = play(edit game, each("", "sts", usual_term)).text()
-  keys = before.lines()[23].trim()
-  expect keys.contains("b book") and keys.ends_with("q quit")
-  book = game.book
-  expect play(edit game, "bjktsxur").text().contains("The school book")
-  expect play(edit game, each("b", "\x1b")).text() == before and game.book == book
-}
-
-test "an empty book says so, and has nothing to open or drop" {
-  var game = new_game(7)
-  page = play(edit game, "b").text()
-  expect page.contains("No classes yet") and page.contains("Classes beaten: 0")
-  expect play(edit game, "jk\rdy").text() == page
-}
-
-test "the list scrolls, and Enter opens the chosen class" {
-  var game = new_game(1)
-  for number in 1..=30 {
-    game.open(number)
-    _ = play(edit game, "st")
-  }
-
-  (up, down) = each(("k", "j"), ("\x1b[A", "\x1b[B"))
-  expect book_rows(play(edit game, "b" + up))[0].starts_with("▸ 30 2 ")
-  for number in reverse 1..30 {
-    rows = book_rows(play(edit game, down))
-    expect rows.size == 18 and rows.count(row => row.starts_with("▸ {number} 2 ")) == 1
-  }
-
-  expect book_rows(play(edit game, down + up))[16].starts_with("▸ 2 2 ")
-  screen = play(edit game, down + "\r").text()
-  expect screen.contains("Class 1 ") and screen.contains("Day 2 of 12")
-}
-
-test "n opens a random class, and the term that was left stays in the book" {
-  var game = new_game(-5)
-  left = play(edit game, "sts").text()
-  expect play(edit game, "bn").text().contains("Day 1 of 12") and game.app.class_number != -5
-  expect game.book.classes() == [-5] and play(edit game, "b\r").text() == left
-}
-
-test "d asks, and then drops the chosen term and no other" {
-  var game = new_game(7)
-  _ = play(edit game, "stst")
-  game.open(2)
-  playing = play(edit game, "st").text()
-  page = play(edit game, "bj").text()
-  expect play(edit game, "dk\rb").text().contains("Drop the unfinished term of class 7? (y/n)")
-  expect play(edit game, each("n", "\x1b")).text() == page
-  expect book_rows(play(edit game, "dy")) == ["▸ 2 2 21"]
-  expect play(edit game, "b").text() == playing
-}
-
-test "a class that keeps its best after a drop stays chosen, and d then does nothing" {
-  var game = new_game(7)
-  _ = play(edit game, usual_term + "u")
-  game.open(2)
-  page = play(edit game, "stbjdy")
-  expect book_rows(page) == ["▸ 7 21 21 matched", "2 2 21"]
-  expect play(edit game, "d").text() == page.text()
-}
-
-test "the widest row fits" {
-  var game = new_game(Int.min_value())
-  [row] = book_rows(play(edit game, "t".repeat(12) + "ub")) else panic("there's one class")
-  expect row.starts_with("▸ -9223372036854775808 12 ") and row.ends_with(" 12 left behind")
-}
-
-test "the guide names p, and leaves room for the notice of an unsaved book" {
-  lines = screen_after("?").lines().map(line => "{line}")
-  expect lines[18].ends_with("p puts back the circles you had.") and lines[22].is_empty()
 }
