@@ -26,6 +26,16 @@ test "the panel says who is waiting for a skill that the child has" {
   expect screen_after("k\t\rj").contains("Rosa is leading a circle. Press x to break it up.")
 }
 
+test "the panel warns of a skill's last day, above yesterday's news" {
+  var game = new_game(7)
+  screen = play(edit game, "stst" + keys_to(game, "Elena") + "llll").text()
+  lines = screen.lines().map(line => line.trim())
+  expect lines[16].starts_with("─ Elena · Sums · forgotten tonight unless it's used ─")
+  expect lines[17] == "Learn from: [Teacher] Julia"
+  expect lines[18..21].has("Could pass it on to: Mayta, Chaska")
+  expect lines[21] == "Yesterday: 7 skills learned, 1 made permanent, 0 forgotten."
+}
+
 test "a crowded panel still has all of its parts" {
   var game = new_game(23)
   screen = play(edit game, keys_to(game, "Inti") + "lll" + "st".repeat(6) + "s").text()

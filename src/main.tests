@@ -70,6 +70,16 @@ test "the book is in the user's folder for data, unless --book names another" {
   expect main() == 0 and Fs.files.keys() == ["{file}"]
 }
 
+test "XDG_DATA_HOME comes before LOCALAPPDATA, and that before HOME" {
+  run_as_written()
+  has_xdg = each(true, false)
+  if has_xdg { Env.vars["XDG_DATA_HOME"] = "/x" }
+  Env.vars["LOCALAPPDATA"] = "/l"
+  Stdin.after(1s, "\rsq")
+  expect main() == 0
+  expect Fs.files.keys() == [if has_xdg { "/x/one-teacher/book" } else { "/l/one-teacher/book" }]
+}
+
 test "with no home folder, it asks for --book" {
   Env.vars.clear()
   expect main() == 1 and Log.lines.any(line => line.contains("--book"))

@@ -3,8 +3,8 @@ import extra/tui { Frame }
 import ./app { App }
 import ./book { Book }
 import ./classroom {
-  best_line, circles_shown, day_3_circles, keys_to, names_p, new_game, no_circles, play,
-  sums_circle, usual_term,
+  best_line, circles_shown, day_3_circles, from_teacher, keys_to, names_p, new_game, no_circles,
+  play, sums_circle, usual_term,
 }
 import ./game { Game }
 import ./news
@@ -146,14 +146,49 @@ test "p names the child whom it left out, until the circles or the day change" {
   expect p_notice(play(edit game, "t")) is none
 }
 
-test "a p that seats nobody names three and counts the rest, and isn't a change" {
+// Returns class 7 on day 11, with the usual term's circles remembered but none of its lessons
+// taught.
+fn untaught_on_day_11() -> Game {
   var game = new_game(7)
   _ = play(edit game, usual_term + "u".repeat(12) + "t".repeat(10))
+  game
+}
+
+test "a p that seats nobody names three and counts the rest, and isn't a change" {
+  var game = untaught_on_day_11()
   before = game
   frame = play(edit game, "p")
   expect frame.text().contains("Day 11 of 12") and circles_shown(frame) == no_circles
   expect p_notice(frame) == "Not put back: Urpi, Yaku, Asiri and 3 more"
   expect game.book == before.book and game.changes == before.changes
+}
+
+test "the notice names a child who now leads a circle, and outlasts keys that move nobody" {
+  var game = untaught_on_day_11()
+  frame = play(edit game, "sp")
+  expect circles_shown(frame).contains("Urpi: Letters └ Chaska")
+  expect game.app.term.seats[3] == from_teacher(:counting)
+    and game.app.term.pupils[3].name == "Yaku"
+  expect p_notice(frame) == "Not put back: Urpi, Asiri"
+
+  before = game
+  for key in ["s", "\r"] {
+    expect p_notice(play(edit game, key)) == "Not put back: Urpi, Asiri"
+    expect game.book == before.book and game.changes == before.changes
+  }
+}
+
+test "a p that seats nobody keeps the highlighted leader, but an x that frees nobody doesn't" {
+  var game = untaught_on_day_11()
+  for (keys, leaders) in [
+    ("p\t", "Teacher [Urpi] Yaku"),
+    ("p", "Teacher [Urpi] Yaku"),
+    ("x", "[Teacher] Urpi Yaku"),
+  ] {
+    frame = play(edit game, keys)
+    expect frame.text().lines()[17].trim() == "Learn from: {leaders}"
+    expect p_notice(frame) == "Not put back: Urpi, Yaku, Asiri and 3 more"
+  }
 }
 
 test "after one seat is changed on day 4, each later day says whom that cost a seat" {

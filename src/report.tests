@@ -66,6 +66,17 @@ test "with one child a point under the floor, a term can neither match nor beat 
   expect verdict_in(level) == "Left behind, under the floor: Inti."
 }
 
+test "what a day with no circles does to the score and the verdict depends on the day" {
+  (idle_day, final_score, expected) = each(
+    (1, 22, "You beat the substitute. The parents ask you to stay for another year."),
+    (2, 20, "A near thing. Those three needed a little more of the school's time."),
+    (6, 16, "Left behind, under the floor: Urpi, Wara."),
+  )
+  var game = new_game(7)
+  screen = play(edit game, "st".repeat(idle_day - 1) + "t" + "st".repeat(12 - idle_day)).text()
+  expect screen.contains("Score {final_score},") and verdict_in(screen) == expected
+}
+
 test "the verdict names three of those left behind, and counts the rest" {
   var game = new_game(7)
   screen = play(edit game, "\r" + "t".repeat(12)).text()

@@ -1,6 +1,8 @@
 // These scenes start the real game several times on one simulated machine.
+import codec
 import file_details
 import io
+import sha256
 import unix
 import extra/tui
 import server/scenarios {
@@ -64,6 +66,29 @@ test "a term comes back with its circles and its earlier mornings, after q or a 
     expect yesterday.text().contains("Day 2 of 12")
     expect circle_rows(yesterday)[..5]
       == ["Teacher: Reading", " ├ Rumi", " ├ Julia", " ├ Urpi", " └ Yaku"]
+  })
+}
+
+// Players have books in this form, so a change to these bytes has to come with a way to read them.
+test "a book of two classes has the bytes that it always had, and opens where it was left" {
+  on_a_machine(() => {
+    first = start_game("--class 2")
+    _ = press(first, "\r" + usual_term)
+    quit(first)
+    second = start_game("--class 7")
+    _ = press(second, "ststs")
+    quit(second)
+
+    saved = read_file_bytes(book_file) else panic("it was saved")
+    expect saved.size == 316
+    expect codec.hex(sha256.sha256(saved))
+      == "1e4a5e16e2f3cecfd5c3c2307316d852354f6bcf09847c70f470744d89932cf7"
+
+    game = start_game()
+    today = press(game, "").text()
+    expect today.contains("Day 3 of 12") and today.contains("Class 7 ")
+    expect today.contains("Score 3 → 2")
+    expect book_rows(press(game, "b")) == ["▸ 7 3 21", "2 21 21 matched"]
   })
 }
 
@@ -164,6 +189,21 @@ test "a book that breaks the rules, or can't be read, is refused" {
   })
 }
 
+test "a folder or a pipe in place of the book is refused, without waiting" {
+  on_a_machine(() => {
+    main_host().run_function(() => io.make_folders("school"))
+    problem = if each(true, false) {
+      main_host().run_function(() => io.make_folders(book_file))
+      "it's a folder"
+    } else {
+      main_host().run_function(() => file_details.make_pipe(book_file, 0o644))
+      "it's a pipe, a socket or a device that can't be used here"
+    }
+
+    expect refusal() == "one-teacher: the book in school can't be read: {problem}"
+  })
+}
+
 test "of two games that start together on a new book, just one plays" {
   on_a_machine(() => {
     games = simulate(only: [], () => {
@@ -253,6 +293,19 @@ test "a folder that's removed during play is made and locked again by the next c
     shown = press(first, "s")
     expect not says_not_saved(shown) and refusal().contains("in use")
     expect press(restart(first), "").text() == shown.text()
+  })
+}
+
+test "a folder that's swapped for a copy of itself is saved to and locked by the next change" {
+  on_a_machine(() => {
+    first = start_game("--class 7")
+    _ = press(first, "\rst")
+    kept = read_file_bytes(book_file) else panic("it was saved")
+    main_host().run_function(() => io.rename("school", "old"))
+    write_file(book_file, kept)
+    expect not says_not_saved(press(first, "t")) and read_file_bytes("old/book") == kept
+    expect refusal() == "one-teacher: the book in school is in use by another game"
+    expect press(restart(first), "").text().contains("Day 3 of 12")
   })
 }
 
