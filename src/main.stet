@@ -103,5 +103,9 @@ pub fn main() -> u8 {
   folder = options.book?.path()
     else shelf.usual_folder()
     else return io.report(1, "one-teacher: there's no home folder for the book, so give --book")
-  with shelf.Hold = shelf.Holder.new(), LastSave = SaveMark {} { play(folder, options.class) }
+  with shelf.FolderLock = shelf.HeldLock.new(),
+      shelf.OwnBook = shelf.OwnBytes.new(),
+      LastSave = SaveMark {} {
+    play(folder, options.class)
+  }
 }

@@ -19,34 +19,44 @@ pub data InUse {}
 // The file holds something other than what this game last read or wrote there.
 pub data Replaced {}
 
-// This is behind a port because a save may have to take the lock, and the view's state, which is
-// copied at each key, can't hold one.
-pub shared port Hold = Holder { covers, keep, remember, begin_writing, recognize }
+// The lock on the folder. It's behind a port because a save may have to take it, and the view's
+// state, which is copied at each key, can't hold one.
+pub shared port FolderLock = HeldLock { covers, hold }
 
-pub type Holder {
-  held: (io.Lock, Stat)? = none,
+pub type HeldLock { held: (io.Lock, Stat)? = none }
+
+pub fn HeldLock.new() -> HeldLock { HeldLock {} }
+
+fn HeldLock.covers(self, folder: Stat) -> Bool {
+  @held is some((_, locked)) and locked.is_same_file(folder)
+}
+
+// This lets go of any earlier lock.
+fn HeldLock.hold(edit self, take lock: io.Lock, folder: Stat) { @held = (lock, folder) }
+
+// The bytes by which the game knows its own book. They're behind a port because a panic in the view
+// puts the view's state back, but not the file.
+pub shared port OwnBook = OwnBytes { may_replace, set_bytes, begin_write, settle_write }
+
+pub type OwnBytes {
   // What this game last read from the file or wrote there.
   own: List<u8>? = none,
   // What it was writing, until it's known whether that reached the file.
   writing: List<u8>? = none,
 }
 
-pub fn Holder.new() -> Holder { Holder {} }
+pub fn OwnBytes.new() -> OwnBytes { OwnBytes {} }
 
-fn Holder.covers(self, folder: Stat) -> Bool {
-  @held is some((_, locked)) and locked.is_same_file(folder)
-}
+// `found` is what the file holds, or none if it's gone.
+fn OwnBytes.may_replace(self, found: List<u8>?) -> Bool { found is none or found == @own }
 
-fn Holder.keep(edit self, take lock: io.Lock, folder: Stat) { @held = (lock, folder) }
+fn OwnBytes.set_bytes(edit self, take contents: List<u8>) { (@own, @writing) = (contents, none) }
 
-fn Holder.remember(edit self, take contents: List<u8>) { (@own, @writing) = (contents, none) }
+fn OwnBytes.begin_write(edit self, take contents: List<u8>) { @writing = contents }
 
-fn Holder.begin_writing(edit self, take contents: List<u8>) { @writing = contents }
-
-// Returns whether a file that holds `found`, or is gone, may be written.
-fn Holder.recognize(edit self, found: List<u8>?) -> Bool {
+// A write can fail after its file is in place. If that's what was found, it's the game's own.
+fn OwnBytes.settle_write(edit self, found: List<u8>?) {
   if @writing.take() is some(written) and found == written { @own = written }
-  found is none or found == @own
 }
 
 fn file_in(folder: Path) -> Path { "{folder}/book" }
@@ -87,16 +97,16 @@ pub fn open(folder: Path) -> Book {
     fail error
   }
 
-  Hold.keep(lock, identify(folder))
+  FolderLock.hold(lock, identify(folder))
   saved = read_file(folder) else return Book.new()
-  Hold.remember(saved)
+  OwnBook.set_bytes(saved)
   Book.from_bytes(saved)
 }
 
 pub fn save(folder: Path, book: Book) {
-  // It writes only in place of contents that it has just recognized.
+  // It writes only in place of contents that it has just judged to be gone or its own.
   claim before Snapshot.replace_if_unchanged(replaced, _, _, _) {
-    last Hold.recognize(replaced.bytes) returned true
+    last OwnBook.may_replace(replaced.bytes) returned true
   }
 
   if not io.exists(file_in(folder)) { io.make_folders(folder) }
@@ -104,18 +114,18 @@ pub fn save(folder: Path, book: Book) {
   // The folder may have been made since the game began. If its book turns out to be someone
   // else's, the lock is let go, so that another game can play there.
   identity = identify(folder)
-  new_lock = if Hold.covers(identity) { none } else { lock_now(folder) }
+  new_lock = if FolderLock.covers(identity) { none } else { lock_now(folder) }
   found = Snapshot { bytes: read_file(folder) }
-  if not Hold.recognize(found.bytes) { fail Replaced {} }
-  if take new_lock is some(lock) { Hold.keep(lock, identity) }
+  OwnBook.settle_write(found.bytes)
+  if not OwnBook.may_replace(found.bytes) { fail Replaced {} }
+  if take new_lock is some(lock) { FolderLock.hold(lock, identity) }
 
   contents = book.to_bytes()
-  Hold.begin_writing(contents)
+  OwnBook.begin_write(contents)
   found.replace_if_unchanged(file_in(folder), contents) catch error {
-    // A save can fail after its file is in place. If this look fails too, the next save finds out.
-    _ = Hold.recognize(read_file(folder))
+    OwnBook.settle_write(read_file(folder))  // If this read fails too, the next save settles it.
     fail error
   }
 
-  Hold.remember(contents)
+  OwnBook.set_bytes(contents)
 }

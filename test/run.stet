@@ -79,7 +79,7 @@ fn play_with_a_full_book() {
   nobody: Seats = [none; 12]
   var book = Book.new()
   for number in 1..=9999 { book.keep_term(number, 21, List.filled(12, nobody)) }
-  with shelf.Hold = shelf.Holder.new() {
+  with shelf.FolderLock = shelf.HeldLock.new(), shelf.OwnBook = shelf.OwnBytes.new() {
     _ = shelf.open("data/one-teacher")
     shelf.save("data/one-teacher", book)
   }
