@@ -59,6 +59,8 @@ fn OwnBytes.settle_write(edit self, found: List<u8>?) {
   if @writing.take() is some(written) and found == written { @own = written }
 }
 
+// The name is written out here, since one that's interpolated counts as data, and is then denied if
+// it's a link.
 fn file_in(folder: Path) -> Path { "{folder}/book" }
 
 fn lock_now(folder: Path) -> io.Lock {
@@ -70,37 +72,42 @@ fn identify(folder: Path) -> Stat { io.stat(folder) else fail io.error(folder, :
 // Returns none if there's no book. The lock doesn't cover the place that a link leads to, so this
 // reads through a Folder, which fails with `:link` for one. It doesn't wait on a pipe either.
 fn read_file(folder: Path) -> List<u8>? {
-  io.Folder.open_to_read(folder).read("book") catch io.Error { reason: :missing, .. } { none }
-}
-
-fn has_link(folder: Path) -> Bool {
-  io.exists(file_in(folder)) and io.stat_no_follow(file_in(folder))?.kind == :link
-}
-
-// Tells a folder that's itself a file from one with a file in its way. `stat` doesn't find a file
-// whose name is given with a slash at the end, and nothing finds one that's given as `file/.`.
-fn is_file(folder: Path) -> Bool {
-  name = folder.display()
-  if name.ends_with("/.") { return true }
-  if name.ends_with("/") { io.exists(folder) } else { io.stat(folder) is not none }
+  name = file_in(folder).name() else panic("the file's path ends in its name")
+  io.Folder.open_to_read(folder).read(name.text()) catch io.Error { reason: :missing, .. } { none }
 }
 
 // Locks the folder, and reads its book. A folder that's missing and can't be made has an empty one.
 pub fn open(folder: Path) -> Book {
-  if has_link(folder) { fail io.error(file_in(folder), :link) }  // Even if the folder is in use.
-  io.make_folders(folder) catch _ {}  // The first save tries again, and then the player is told.
-  lock = lock_now(folder) catch io.Error(error) {
-    if error.reason is :missing or (error.reason is :not_folder and not is_file(folder)) {
-      return Book.new()
-    }
-
-    fail error
-  }
-
+  refuse_link(folder)  // This comes before the lock, so it's said even if the folder is in use.
+  lock = make_and_lock(folder) else return Book.new()
   FolderLock.hold(lock, identify(folder))
   saved = read_file(folder) else return Book.new()
   OwnBook.set_bytes(saved)
   Book.from_bytes(saved)
+}
+
+fn refuse_link(folder: Path) {
+  file = file_in(folder)
+  if io.exists(file) and io.stat_no_follow(file)?.kind == :link { fail io.error(file, :link) }
+}
+
+// Returns none if the folder is missing and can't be made, as when a file is in its way.
+fn make_and_lock(folder: Path) -> io.Lock? {
+  io.make_folders(folder) catch _ {}  // The first save tries again, and then the player is told.
+  lock_now(folder) catch io.Error(error) {
+    if error.reason is :missing { return none }
+    if error.reason is :not_folder and not may_be_file(folder) { return none }
+    fail error
+  }
+}
+
+// Tells a folder that may itself be a file from one that only has a file in its way. `stat` doesn't
+// find a file whose name is given with a slash at the end. Nothing finds one that's given as
+// `file/.`, so any such name may be one.
+fn may_be_file(folder: Path) -> Bool {
+  name = folder.display()
+  if name.ends_with("/.") { return true }
+  if name.ends_with("/") { io.exists(folder) } else { io.stat(folder) is not none }
 }
 
 pub fn save(folder: Path, book: Book) {
