@@ -45,12 +45,12 @@ pub type App {
   }
 
   // Only teaching and going back change the day, or what anyone knows.
-  claim every method except [teach, undo_day] {
+  claim every method except [teach, undo_day, change_term] {
     @past == old @past and is_same_morning(@term, old @term)
   }
 
   // Looking around moves nobody.
-  claim every method except [seat, unseat, seat_the_rest, put_back, teach, undo_day] {
+  claim every method except [seat, unseat, seat_the_rest, put_back, teach, undo_day, change_term] {
     @term == old @term
   }
 
@@ -139,6 +139,20 @@ pub fn App.choose_next_leader(edit self) {
   @choice = if @choice + 1 < @leaders().size { @choice + 1 } else { 0 }
 }
 
+// Every move changes the term through here, so that the past, the list of those who weren't put
+// back and the highlighted leader follow it. `next` is this morning, tomorrow's or yesterday's.
+fn App.change_term(edit self, take next: Term) {
+  proved require is_same_morning(next, @term)
+    or is_morning_after(next, @term)
+    or @past.last() == next
+
+  if next.day > @term.day { @past.push(@term) }
+  if next.day < @term.day { _ = @past.pop() }
+  if next != @term { @not_put_back.clear() }
+  @term = next
+  @choice = 0
+}
+
 // This does nothing if nobody can give the lesson. The screen already says why.
 pub fn App.seat(edit self) {
   claim never panics
@@ -151,35 +165,34 @@ pub fn App.seat(edit self) {
   }
 
   leader = @leaders().get(@choice) else return
-  lesson = Lesson { leader, skill: @skill }
-  if @term.seats[@pupil] != lesson { @not_put_back.clear() }
-  @term.seat(@pupil, lesson) catch _ { panic("only able leaders are offered") }
-  @choice = 0
+  var next = copy @term
+  next.seat(@pupil, Lesson { leader, skill: @skill }) catch _ {
+    panic("only able leaders are offered")
+  }
+
+  @change_term(next)
 }
 
 pub fn App.unseat(edit self) {
   claim frees_only(old @term, @term, old @pupil)
 
-  before = @term.seats
-  @term.unseat(@pupil)
-  if @term.seats != before { @not_put_back.clear() }
-  @choice = 0
+  var next = copy @term
+  next.unseat(@pupil)
+  @change_term(next)
 }
 
 pub fn App.seat_the_rest(edit self) {
   claim substitute.keeps_seats(old @term, @term) and substitute.leaves_nobody_out(@term)
 
-  before = @term.seats
-  substitute.seat_the_rest(edit @term)
-  if @term.seats != before { @not_put_back.clear() }
-  @choice = 0
+  var next = copy @term
+  substitute.seat_the_rest(edit next)
+  @change_term(next)
 }
 
 pub fn App.remembered_today(self) -> Seats? { @remembered.get(@term.day) }
 
 pub fn App.put_back(edit self) {
   claim never panics
-  claim substitute.keeps_seats(old @term, @term)
   claim if @remembered.get(@term.day) is some(seats) {
     puts_back(old @term, @term, seats)
   } else {
@@ -191,10 +204,11 @@ pub fn App.put_back(edit self) {
     @not_put_back.has(pupil) == is_left_out(@term, @remembered.get(@term.day), pupil)
   }
 
-  (before, wanted) = (@term.seats, @remembered_today() else return)
-  @term.put_back(wanted)
+  wanted = @remembered_today() else return
+  var next = copy @term
+  next.put_back(wanted)
+  if next != @term { @change_term(next) }  // If it seats nobody, the highlighted leader stays.
   @not_put_back = register.filter(pupil => wanted[pupil] is not none and @term.seats[pupil] is none)
-  if @term.seats != before { @choice = 0 }
 }
 
 pub fn App.teach(edit self) {
@@ -202,10 +216,7 @@ pub fn App.teach(edit self) {
 
   claim @past == old @past + [old @term]
 
-  @past.push(@term)
-  @term.teach()
-  @not_put_back.clear()
-  @choice = 0
+  @change_term(@term.tomorrow())
 }
 
 // Goes back to yesterday morning, with its circles as they were arranged, and remembers today's.
@@ -220,11 +231,10 @@ pub fn App.undo_day(edit self) {
     @remembered.get(day) == if is_left { (old @term).seats } else { (old @remembered).get(day) }
   }
 
-  yesterday = @past.pop() else return
-  if @term.has_circles() { @remembered[@term.day] = @term.seats }
-  @term = yesterday
-  @not_put_back.clear()
-  @choice = 0
+  yesterday = @past.last() else return
+  left = @term
+  @change_term(yesterday)
+  if left.has_circles() { @remembered[left.day] = left.seats }
 }
 
 // Going back gives exactly the morning that was taught, whatever has been arranged since. `later`

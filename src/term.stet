@@ -425,6 +425,7 @@ pub fn Term.tomorrow(self) -> Term {
   require not @is_over()
 
   claim never panics
+  claim not result.has_circles()
 
   var next = copy self
   next.teach()
