@@ -4,6 +4,8 @@ import crc
 import ./class { class_size }
 import ./diary { Diary }
 
+part theorems/book
+
 pub type Headcount = Int where 0 <= it <= class_size
 
 // How a term ended.
@@ -156,12 +158,4 @@ pub fn Book.from_bytes(saved: [u8]) -> Book {
   }
 
   book
-}
-
-// A book's own bytes are never taken for damaged, and never read as another book.
-pub fn reads_back(book: Book) -> Bool {
-  claim result
-
-  again = Book.from_bytes(book.to_bytes()) catch flaw { return flaw is :forbidden_term }
-  again == book
 }
