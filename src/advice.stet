@@ -25,7 +25,7 @@ pub fn draw(edit frame: Frame, top: Int, app: App) {
   name = app.term.pupils[app.pupil].name
   frame.put(0, top, "─".repeat(ink.columns), ink.faint)
   frame.put(1, top, " {name} · {app.skill.title} ", ink.strong)
-  frame.append("· {standing(app)} ", ink.plain)
+  frame.append("· {describe_mastery(app)} ", ink.plain)
 
   as_learner: List<Run> = match app.term.learner_refusal(app.pupil, app.skill) {
     some(reason) => [Run { text: "{name} is {explanation(reason)}." }]
@@ -44,7 +44,7 @@ fn wrap_to_fit(runs: [Run]) -> List<List<Run>> {
   tui.wrap(runs.map(run => Run { ..run, text: run.text.replace("\n", " · ") }), width)
 }
 
-fn standing(app: App) -> Text {
+fn describe_mastery(app: App) -> Text {
   known = app.term.pupils[app.pupil].knowledge
   missing = Skill.all.filter(base => builds_on(app.skill, base) and not known.has(base))
   match known.mastery(app.skill) {

@@ -11,13 +11,15 @@ pub type Headcount = Int where 0 <= it <= class_size
 // How a term ended.
 pub data Outcome { score: Int, left_behind: Headcount }
 
-pub type Standing = beat | matched | fell_short | left_behind(Headcount)
+// How a term compares with the substitute's. The report says it in a sentence, and a best in a word
+// or two.
+pub type Verdict = beat | matched | fell_short | left_behind(Headcount)
 
 // This is README.md's rule in its own words. Keep it apart from `is_better_than`, which it checks.
 pub spec fn displaces(outcome: Outcome, best: Outcome?) -> Bool {
-  best is not some(standing)
-    or outcome.left_behind < standing.left_behind
-    or (outcome.left_behind == standing.left_behind and outcome.score > standing.score)
+  best is not some(earlier)
+    or outcome.left_behind < earlier.left_behind
+    or (outcome.left_behind == earlier.left_behind and outcome.score > earlier.score)
 }
 
 fn Outcome.is_better_than(self, other: Outcome) -> Bool {
@@ -25,7 +27,7 @@ fn Outcome.is_better_than(self, other: Outcome) -> Bool {
   @score > other.score
 }
 
-pub fn Outcome.standing(self, score_to_beat: Int) -> Standing {
+pub fn Outcome.verdict(self, score_to_beat: Int) -> Verdict {
   claim (result is :beat) == (@left_behind == 0 and @score > score_to_beat)
   claim (result is :matched) == (@left_behind == 0 and @score == score_to_beat)
   claim (result is :fell_short) == (@left_behind == 0 and @score < score_to_beat)
@@ -41,7 +43,7 @@ pub fn Outcome.standing(self, score_to_beat: Int) -> Standing {
   }
 }
 
-pub Standing is Shown {
+pub Verdict is Shown {
   fn text(self) -> Text {
     match self {
       :beat => "beat"
@@ -96,7 +98,7 @@ pub fn Book.latest_unfinished(self) -> Int? {
 
 pub fn Book.classes_beaten(self) -> Int {
   @entries.count(
-    (_, entry) => entry.best is some(best) and best.standing(entry.score_to_beat) is :beat
+    (_, entry) => entry.best is some(best) and best.verdict(entry.score_to_beat) is :beat
   )
 }
 

@@ -20,7 +20,7 @@ test "only a higher score with nobody left behind counts as beating a class" {
   var book = Book.new()
   outcomes = [ended(22, 0), ended(21, 0), ended(20, 0), ended(22, 1)]
   for number, outcome in outcomes { _ = book.finish_term(number, 21, outcome) }
-  expect outcomes.map(outcome => outcome.standing(21).text())
+  expect outcomes.map(outcome => outcome.verdict(21).text())
     == ["beat", "matched", "fell short", "1 left behind"]
   expect book.classes_beaten() == 1
 }

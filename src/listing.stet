@@ -38,13 +38,13 @@ pub fn draw(edit frame: Frame, game: Game) {
 
 fn describe(class_number: Int, entry: Entry) -> Text {
   day = if entry.days is some(days) { "{days.size}" } else { "" }
-  (score, standing) = if entry.best is some(best) {
-    ("{best.score}", best.standing(entry.score_to_beat).text())
+  (score, verdict) = if entry.best is some(best) {
+    ("{best.score}", best.verdict(entry.score_to_beat).text())
   } else {
     ("", "")
   }
 
-  "{in_columns("{class_number}", day, "{entry.score_to_beat}", score)}  {standing}"
+  "{in_columns("{class_number}", day, "{entry.score_to_beat}", score)}  {verdict}"
 }
 
 // The first column has room for any number that --class takes.

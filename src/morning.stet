@@ -159,7 +159,7 @@ fn draw_gains(edit frame: Frame, term: Term) {
       ink.signed(gained[pupil]).pad_start(3),
       ink.plain,
     )
-    if score.is_behind(gained, pupil) { frame.append("◂", ink.bad) }
+    if score.has_gained_least(gained, pupil) { frame.append("◂", ink.bad) }
   }
 }
 

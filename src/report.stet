@@ -44,11 +44,11 @@ fn draw_best(edit frame: Frame, game: Game) {
     frame.put(1, best_row, "New best for this class.", ink.good)
   } else {
     best = game.book.best(game.app.class_number) else panic("a finished term leaves a best")
-    standing = best.standing(game.app.score_to_beat)
+    best_verdict = best.verdict(game.app.score_to_beat)
     frame.put(
       1,
       best_row,
-      "Your best for this class is still {best.score} ({standing}).",
+      "Your best for this class is still {best.score} ({best_verdict}).",
       ink.plain,
     )
   }
@@ -63,10 +63,10 @@ fn draw_pupil(edit frame: Frame, app: App, pupil: PupilId, gained: score.Gains) 
     frame.append(" {symbol}  ", style)
   }
 
-  is_behind = score.is_behind(gained, pupil)
+  has_gained_least = score.has_gained_least(gained, pupil)
   frame.put(gain_column, row, ink.signed(gained[pupil]).pad_start(3), ink.plain)
-  frame.append(if is_behind { "◂ " } else { "  " }, ink.bad)
-  frame.append("■".repeat(max(gained[pupil], 0)), if is_behind { ink.bad } else { ink.good })
+  frame.append(if has_gained_least { "◂ " } else { "  " }, ink.bad)
+  frame.append("■".repeat(max(gained[pupil], 0)), if has_gained_least { ink.bad } else { ink.good })
 
   days_helped = app.past.count(day => day.activity(pupil) is :explaining(_))
   frame.put(helped_column, row, "{days_helped}".pad_start(7), ink.plain)
@@ -97,7 +97,7 @@ table change_symbol(at_start: Mastery, was_ever_known: Bool, at_end: Mastery) ->
 
 fn draw_summary(edit frame: Frame, app: App, gained: score.Gains) {
   final_score = score.of(app.term)
-  parts = score.furthest_behind(gained)
+  parts = score.three_who_gained_least(gained)
     .map(pupil => "{app.term.pupils[pupil].name} {ink.signed(gained[pupil])}")
   frame.put(0, summary_row - 1, "─".repeat(ink.columns), ink.faint)
   frame.put(1, summary_row, "Score {final_score}", ink.gold)

@@ -104,7 +104,7 @@ pub fn under_floor(gained: Gains, floor: Floor) -> List<PupilId> {
 }
 
 // Returns the three pupils who gained least, lowest first. A tie goes by the register.
-pub fn furthest_behind(gained: Gains) -> [PupilId; 3] {
+pub fn three_who_gained_least(gained: Gains) -> [PupilId; 3] {
   claim are_distinct(result[0], result[1], result[2])
   claim gained[result[0]] <= gained[result[1]] <= gained[result[2]]
   claim every pupil in 0..class_size { result.has(pupil) or gained[result[2]] <= gained[pupil] }
@@ -115,7 +115,7 @@ pub fn furthest_behind(gained: Gains) -> [PupilId; 3] {
 }
 
 // Whether this pupil is one of those three, or ties with one.
-pub fn is_behind(gained: Gains, pupil: PupilId) -> Bool {
+pub fn has_gained_least(gained: Gains, pupil: PupilId) -> Bool {
   // A pupil is left out only if three others gained less.
   claim result != any a in 0..class_size {
     any b in 0..class_size {
@@ -125,7 +125,7 @@ pub fn is_behind(gained: Gains, pupil: PupilId) -> Bool {
     }
   }
 
-  gained[pupil] <= gained[furthest_behind(gained)[2]]
+  gained[pupil] <= gained[three_who_gained_least(gained)[2]]
 }
 
 fn lowest_except(gained: Gains, taken: [PupilId]) -> PupilId {
@@ -156,7 +156,7 @@ fn total(gained: Gains) -> Int {
     }
   }
 
-  [first, second, third] = furthest_behind(gained)
+  [first, second, third] = three_who_gained_least(gained)
   gained[first] + gained[second] + gained[third]
 }
 
@@ -172,14 +172,14 @@ pub proof fn progress_never_costs(less: Gains, more: Gains) {
 pub proof fn neglect_costs(less: Gains, more: Gains, neglected: PupilId) {
   require every pupil in 0..class_size { less[pupil] <= more[pupil] }
 
-  claim if less[neglected] < more[neglected] and is_behind(more, neglected) {
+  claim if less[neglected] < more[neglected] and has_gained_least(more, neglected) {
     total(less) < total(more)
   }
 }
 
 // However far the others go, they can't make up for the three who gained least.
 pub proof fn others_cannot_make_up(less: Gains, more: Gains) {
-  claim if every pupil in furthest_behind(less) { more[pupil] == less[pupil] } {
+  claim if every pupil in three_who_gained_least(less) { more[pupil] == less[pupil] } {
     total(more) <= total(less)
   }
 }

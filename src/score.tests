@@ -2,7 +2,7 @@ import ./classroom { beginners, from_helper, inti, rosa, sample_class, tupaq }
 
 expect total([5, 9, 2, 9, 9, 9, 4, 9, 9, 9, 9, 6]) == 11
 expect total([9, 9, 9, 9, 9, 9, 9, 9, 9, -1, -1, 0]) == -2
-expect furthest_behind([3, 3, 3, 3, 3, 3, 3, 3, 3, 3, 3, 1]) == [11, 0, 1]
+expect three_who_gained_least([3, 3, 3, 3, 3, 3, 3, 3, 3, 3, 3, 1]) == [11, 0, 1]
 expect under_floor([4, 5, 9, 4, 9, -1, 9, 9, 9, 9, 9, 3], 5) == [5, 11, 0, 3]
 
 test "an even class beats a stronger one that left a child out" {

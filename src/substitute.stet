@@ -1,6 +1,6 @@
 // A substitute teacher, who can finish a morning's plan and who sets the score to beat and the
-// floor. They favor whoever is behind, but never look past tonight, so a player who plans ahead can
-// do better.
+// floor. They favor whoever has gained least, but never look past tonight, so a player who plans
+// ahead can do better.
 import ./class { Class, PupilId, class_size, register }
 import ./knowledge { Activity }
 import ./score
