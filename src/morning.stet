@@ -40,14 +40,7 @@ pub fn draw(edit frame: Frame, app: App) {
   draw_gains(edit frame, app.term)
   draw_circles(edit frame, app.term)
   advice.draw(edit frame, advice_row, app)
-  if not app.not_put_back.is_empty() {
-    names = app.not_put_back.map(pupil => app.term.pupils[pupil].name)
-    frame.put(1, news_row, "Not put back: {ink.first_few(names)}", ink.bad)
-  } else if app.past.last() is some(yesterday) {
-    frame.put(1, news_row, news.since(yesterday, app.term), ink.plain)
-  }
-
-  frame.put(1, news_row + 1, news.next_market(app.term), ink.market)
+  news.draw(edit frame, news_row, app)
 }
 
 fn draw_header(edit frame: Frame, term: Term) {

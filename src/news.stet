@@ -1,9 +1,28 @@
-// The two notices on the morning's screen: what happened yesterday, and who'll be away.
+// The classroom's notices: who wasn't put back, what happened yesterday, and who'll be away.
+import extra/tui { Frame }
+import ./app { App }
 import ./class { market_days, register }
+import ./ink
 import ./skills { Skill }
 import ./term { Term }
 
-pub fn since(yesterday: Term, today: Term) -> Text {
+// The first two notices share a row, and the market has the one below.
+pub fn draw(edit frame: Frame, top: Int, app: App) {
+  if not app.not_put_back.is_empty() {
+    frame.put(1, top, not_put_back(app), ink.bad)
+  } else if app.past.last() is some(yesterday) {
+    frame.put(1, top, since(yesterday, app.term), ink.plain)
+  }
+
+  frame.put(1, top + 1, next_market(app.term), ink.market)
+}
+
+fn not_put_back(app: App) -> Text {
+  names = app.not_put_back.map(pupil => app.term.pupils[pupil].name)
+  "Not put back: {ink.first_few(names)}"
+}
+
+fn since(yesterday: Term, today: Term) -> Text {
   var learned = 0, kept = 0, forgotten = 0
   for pupil in register {
     (before, after) = (yesterday.pupils[pupil].knowledge, today.pupils[pupil].knowledge)
@@ -46,6 +65,7 @@ pub fn next_market(term: Term) -> Text {
   "Away at the market {when}: {names.join(", ")}."
 }
 
-fn names_away(term: Term, day: Int) -> Text {
+// This is only for the claim above. Keep it apart from `next_market`, which it checks.
+spec fn names_away(term: Term, day: Int) -> Text {
   term.pupils.filter(child => child.market_day == day).map(child => child.name).join(", ")
 }
