@@ -14,10 +14,10 @@ pub type PupilId = Int where 0 <= it < class_size
 // A child can be away only on a day that the header and the notice announce.
 pub type MarketDay = Int where market_days.has(it)
 
-pub table Language | title: Str | initial: Str {
-  quechua          | "Quechua"  | "Q"
-  aymara           | "Aymara"   | "A"
-  spanish          | "Spanish"  | "S"
+pub table Language | initial: Str {
+  quechua          | "Q"
+  aymara           | "A"
+  spanish          | "S"
 }
 
 pub data Pupil {

@@ -10,7 +10,11 @@ import ./skills { Skill }
 
 const heading_row = 2
 const first_pupil_row = 3
-const summary_row = 17
+const legend_row = 15
+const rule_row = 16
+const score_row = 17
+const substitute_row = 18
+const verdict_row = 20
 const best_row = 21
 const gain_column = 45
 const helped_column = 68
@@ -31,7 +35,7 @@ pub fn draw(edit frame: Frame, game: Game) {
   for pupil in register { draw_pupil(edit frame, app, pupil, gained) }
   frame.put(
     1,
-    summary_row - 2,
+    legend_row,
     "★ made permanent  ● learned  ☆ ○ as at the start  × forgotten  ◂ gained least",
     ink.faint,
   )
@@ -99,17 +103,17 @@ fn draw_summary(edit frame: Frame, app: App, gained: score.Gains) {
   final_score = score.of(app.term)
   parts = score.three_who_gained_least(gained)
     .map(pupil => "{app.term.pupils[pupil].name} {ink.signed(gained[pupil])}")
-  frame.put(0, summary_row - 1, "─".repeat(ink.columns), ink.faint)
-  frame.put(1, summary_row, "Score {final_score}", ink.gold)
+  frame.put(0, rule_row, "─".repeat(ink.columns), ink.faint)
+  frame.put(1, score_row, "Score {final_score}", ink.gold)
   frame.append(", from the three who gained least: {parts.join(", ")}.", ink.plain)
   frame.put(
     1,
-    summary_row + 1,
+    substitute_row,
     "A substitute teacher scores {app.score_to_beat} with this class.",
     ink.plain,
   )
   frame.append(" The floor is a gain of {ink.signed(app.floor)}.", ink.plain)
-  frame.put(1, summary_row + 3, verdict(app), ink.strong)
+  frame.put(1, verdict_row, verdict(app), ink.strong)
 }
 
 fn verdict(app: App) -> Text {
