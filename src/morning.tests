@@ -162,3 +162,20 @@ test "the gains, marks and scores on every screen follow from the skills in the 
   expect shown == final_gains.map(gain => gain_text(gain, final_gains))
   expect report_text.contains("Score {promised},") and final_gains.sorted()[..3].sum() == promised
 }
+
+test "README.md's first day goes as it's shown" {
+  var game = new_game(7)
+  expect play(edit game, "\rs").text().lines()[..8].map(line => line.trim_end()) == [
+    " One Teacher, Twelve Pupils    Day 1 of 12   ●·△···△···△·     Score 0 → 1",
+    " Class 7                                           Floor +6   To beat 21",
+    " Pupil Age Lang Mkt Let Rea Wri Cou Sum Tim Fra Map Acc Gain│ Today's circles",
+    " Rumi   12  AS   11  ★   ○   ·   ★  <3>  ○   ·   ·   ·    0◂│ Teacher: Letters",
+    " Julia  12 QA    11 <3>  ○   ·   ★   ★   ○   ·   ·   ·    0◂│  ├ Elena",
+    " Urpi   11   S    7  ★   ○   ·   ★   3   ○   ·   ·   ·    0◂│  ├ Killa",
+    " Yaku   10 Q S    3  ★   ○   ·   3  (○)  ·   ·   ·   ·    0◂│  ├ Mayta",
+    " Elena  10 Q     11 (○)  ·   ·   ★   3   ○   ·   ·   ·    0◂│  └ Chaska",
+  ]
+  expect play(edit game, "t")
+    .text()
+    .contains("Yesterday: 8 skills learned, 2 made permanent, 0 forgotten.")
+}
