@@ -217,6 +217,7 @@ pub fn App.teach(edit self) {
   proved require not @term.is_over()
 
   claim @past == old @past + [old @term]
+  claim every seat in @term.seats { seat is none }
 
   @change_term(@term.tomorrow())
 }

@@ -425,7 +425,7 @@ pub fn Term.tomorrow(self) -> Term {
   require not @is_over()
 
   claim never panics
-  claim not result.has_circles()
+  claim every seat in result.seats { seat is none }
 
   var next = copy self
   next.teach()

@@ -54,6 +54,8 @@ pub fn putting_back_reverses_undoing(left: App, day: Day) -> Bool {
       proof all_are_put_back(empty, app.term, next)
     }
 
+    prove is_same_morning(next, app.term)
+    prove app.term.seats == next.seats
     prove app.term == next
   }
 
