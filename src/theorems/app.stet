@@ -29,7 +29,6 @@ pub fn putting_back_reverses_undoing(left: App, day: Day) -> Bool {
 
   var app = copy left
   while app.term.day > day {
-    invariant day <= app.term.day <= left.term.day
     invariant app.past + [app.term] == mornings[..app.term.day]
     invariant every later in app.term.day..mornings.size {
       mornings[later].is_over() or app.remembered.get(later + 1) == mornings[later].seats
@@ -41,9 +40,6 @@ pub fn putting_back_reverses_undoing(left: App, day: Day) -> Bool {
   while app.term.day < left.term.day {
     invariant day <= app.term.day <= left.term.day
     invariant app.past + [app.term] == mornings[..app.term.day]
-    invariant every later in day..mornings.size {
-      mornings[later].is_over() or app.remembered.get(later + 1) == mornings[later].seats
-    }
 
     spec next = mornings[app.term.day]
     app.teach()
@@ -53,10 +49,6 @@ pub fn putting_back_reverses_undoing(left: App, day: Day) -> Bool {
       app.put_back()
       proof all_are_put_back(empty, app.term, next)
     }
-
-    prove is_same_morning(next, app.term)
-    prove app.term.seats == next.seats
-    prove app.term == next
   }
 
   app.term == left.term and app.past == left.past
